@@ -1,0 +1,128 @@
+// A stock card is everything that the office knows about one fitting. It never sees the shelf.
+import ../calendar
+import ../catalogue { Fitting }
+
+// The reorder point covers the supplier's lead time, and this many days more.
+const safety_days = 2
+pub const van_hours = 2
+
+pub table Movement | label: Str {
+  opening          | "Opening stock"
+  sale             | "Sale"
+  delivery         | "Delivery"
+  transfer         | "Transfer"
+  count            | "Count"
+}
+
+pub data Entry { hour: Int, movement: Movement, change: Int }
+
+pub table Source | label: Str        | movement: Movement {
+  supplier       | "Supplier"        | :delivery
+  van            | "Urgent transfer" | :transfer
+}
+
+pub type Cartons = Int where it >= 1
+
+// `recorded` and `on_order` are what the card said just before the order was placed.
+pub data Order {
+  source: Source,
+  cartons: Cartons,
+  placed: Int,
+  due: Int,
+  recorded: Int,
+  on_order: Int,
+}
+
+pub type Card {
+  pub readonly fitting: Fitting,
+  // This goes below zero if the till sells stock that the office didn't know it had.
+  pub readonly recorded: Int,
+  pub readonly ledger: List<Entry>,
+  pub readonly awaited: List<Order> = [],
+  pub readonly received: List<Order> = [],
+}
+  // The record never changes without a line in the ledger.
+  claim @recorded == @ledger.sum(entry => entry.change)
+
+pub fn Card.new(fitting: Fitting, recorded: Int) -> Card {
+  Card { fitting, recorded, ledger: [Entry { hour: 0, movement: :opening, change: recorded }] }
+}
+
+pub fn reorder_point(fitting: Fitting) -> Int {
+  (fitting.weekly_units * (fitting.lead_days + safety_days)).ceil_div(calendar.days_a_week)
+}
+
+pub fn Card.on_order(self) -> Int { @awaited.sum(order => order.cartons) * @fitting.carton }
+
+// The stock that the office can count on: what's recorded, and what's on its way.
+pub fn Card.position(self) -> Int { @recorded + @on_order() }
+
+pub fn Card.is_short(self) -> Bool { @position() < reorder_point(@fitting) }
+pub fn Card.awaits_van(self) -> Bool { @awaited.any(order => order.source == :van) }
+pub fn Card.next_due(self) -> Int? { @awaited.map(order => order.due).min() }
+
+fn Card.post(edit self, hour: Int, movement: Movement, change: Int) {
+  @ledger.push(Entry { hour, movement, change })
+  @recorded += change
+}
+
+fn Card.place(edit self, source: Source, cartons: Cartons, placed: Int, due: Int) {
+  order = Order { source, cartons, placed, due, recorded: @recorded, on_order: @on_order() }
+  @awaited.push(order)
+}
+
+pub fn Card.sell(edit self, hour: Int, quantity: Int) { @post(hour, :sale, -quantity) }
+
+// Corrects the record to what a count found, and returns the correction.
+pub fn Card.count(edit self, hour: Int, found: Int) -> Int {
+  claim @recorded == found and result == found - old @recorded
+  claim @ledger == old @ledger + [Entry { hour, movement: :count, change: result }]
+  claim @awaited == old @awaited
+
+  correction = found - @recorded
+  @post(hour, :count, correction)
+  correction
+}
+
+// A review leaves no shortage, and does nothing without one, so none can be ordered twice.
+pub fn Card.reorder(edit self, hour: Int) {
+  // Nothing is ordered if the record and what's already on order reach the reorder point.
+  claim if old @recorded + old @on_order() >= reorder_point(@fitting) { identical(self, old self) }
+
+  // Otherwise one order covers the shortage, and a carton fewer wouldn't have.
+  claim not @is_short()
+  claim if old @is_short() {
+    @awaited.size == old @awaited.size + 1
+      and @position() - @fitting.carton < reorder_point(@fitting)
+  }
+
+  claim @ledger == old @ledger and @fitting == old @fitting
+
+  if not @is_short() { return }
+  cartons = (reorder_point(@fitting) - @position()).ceil_div(@fitting.carton)
+  @place(:supplier, cartons, hour, hour + @fitting.lead_days * calendar.hours_a_day)
+}
+
+// Sends for one carton from another branch, unless one is already on the road.
+pub fn Card.send_van(edit self, hour: Int) {
+  claim @awaits_van()
+  claim if old @awaits_van() {
+    identical(self, old self)
+  } else {
+    @on_order() == old @on_order() + @fitting.carton
+  }
+
+  if not @awaits_van() { @place(:van, 1, hour, hour + van_hours) }
+}
+
+// Books in one order that's due, at the quantity on its paperwork, and returns it.
+pub fn Card.receive(edit self, hour: Int) -> Order? {
+  // The stock moves from "on order" to the record in one step, so no shortage appears between.
+  claim @position() == old @position()
+  claim (result is none) == (every order in old @awaited { order.due > hour })
+
+  order = @awaited.remove(try @awaited.find_where(order => order.due <= hour))
+  @post(hour, order.source.movement, order.cartons * @fitting.carton)
+  @received.push(order)
+  order
+}
