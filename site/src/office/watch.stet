@@ -1,0 +1,98 @@
+// The stock watch reads the cards, and says which bins are worth counting.
+//
+// A plumber who finds a bin empty leaves nothing on the till, so the record stops moving and never
+// falls to its reorder point. The only sign is a silence that's too long for that fitting.
+import ../catalogue { Fitting }
+import ./card { Card }
+
+pub const most_suggestions = 3
+
+// A silence is measured in the sales that would usually have come in it, in hundredths.
+pub const quiet_from = 250
+pub const suspicious_from = 400
+
+// The most pressing comes first.
+pub table Concern | is_flagged: Bool | label: Str {
+  silent          | true             | "Suspiciously silent"
+  below_zero      | true             | "Record below zero"
+  quiet           | false            | "Going quiet"
+  routine         | false            | "No concern"
+}
+
+pub data Reading {
+  key fitting: Fitting,
+  concern: Concern,
+  recorded: Int,
+  // One plumber comes each hour, so this is also how many have come and gone.
+  silent_hours: Int,
+  // Each sale or delivery since the last count was a chance for a slip.
+  uncounted_moves: Int,
+}
+
+pub fn Reading.missed_sales(self) -> Int { @silent_hours * @fitting.percent_buying }
+
+// A stocked bin would be this silent by chance once in this many times.
+pub fn Reading.odds(self) -> F64 {
+  (100.0 / F64(100 - @fitting.percent_buying)).pow(F64(@silent_hours))
+}
+
+// A delivery or a count ends a silence too, since what came before it says little about the shelf
+// now. A sale takes up its hour, and the other entries are made as an hour begins.
+fn silent_hours(card: Card, now: Int) -> Int {
+  last = card.ledger.last() else return now
+  now - last.hour - (if last.movement == :sale { 1 } else { 0 })
+}
+
+fn uncounted_moves(card: Card) -> Int {
+  card.ledger.size - 1 - (card.ledger.find_last_where(entry => entry.movement == :count) else 0)
+}
+
+fn concern(recorded: Int, missed_sales: Int) -> Concern {
+  if recorded < 0 { return :below_zero }
+
+  // It's no secret that a bin is empty if its record says so.
+  if recorded == 0 or missed_sales < quiet_from { return :routine }
+  if missed_sales < suspicious_from { :quiet } else { :silent }
+}
+
+pub fn assess(card: Card, now: Int) -> Reading {
+  claim result.fitting == card.fitting
+  claim (result.concern == :silent)
+    == (card.recorded > 0 and result.missed_sales() >= suspicious_from)
+
+  hours = silent_hours(card, now)
+  Reading {
+    fitting: card.fitting,
+    concern: concern(card.recorded, hours * card.fitting.percent_buying),
+    recorded: card.recorded,
+    silent_hours: hours,
+    uncounted_moves: uncounted_moves(card),
+  }
+}
+
+fn Reading.weight(self) -> Int {
+  match @concern {
+    :silent | :quiet => @missed_sales()
+    :below_zero | :routine => @uncounted_moves
+  }
+}
+
+// Every bin, with the one that most needs a count first.
+fn ranked(cards: [Card], now: Int) -> List<Reading> {
+  claim is_permutation(result, cards.map(card => assess(card, now)))
+
+  // A flagged bin never loses its place to one that isn't.
+  claim every i in 1..result.size {
+    if result[i].concern.is_flagged { result[i - 1].concern.is_flagged }
+  }
+
+  cards.map(card => assess(card, now)).sorted_by(it => (Int(it.concern), -it.weight()))
+}
+
+pub fn suggest(cards: [Card], now: Int) -> List<Reading> {
+  claim result == ranked(cards, now)[..min(cards.size, most_suggestions)]
+
+  var readings = ranked(cards, now)
+  readings.truncate(most_suggestions)
+  readings
+}
