@@ -1,0 +1,83 @@
+// A bin is a real shelf, together with the card that's meant to describe it.
+import ../catalogue { Fitting }
+import ../office/card { Card, Entry }
+
+// The ways in which a shelf changes without the office knowing.
+pub table Mistake | label: Str {
+  bad_stocktake   | "Miscounted at the last stocktake"
+  short_delivery  | "A carton was booked in but never came"
+  taken_in_error  | "Picked in place of its neighbour"
+  left_in_error   | "Its neighbour was picked instead"
+  too_many        | "Miscounted into a plumber's box"
+}
+
+pub data Slip { hour: Int, mistake: Mistake, change: Int }
+
+pub type Bin {
+  pub readonly card: Card,
+  pub readonly shelf: Int,
+  pub readonly slips: List<Slip> = [],
+}
+  // Real stock never goes negative.
+  claim @shelf >= 0
+  // Every unit on the shelf is explained by the paperwork or by a slip. A count moves none.
+  claim @shelf == @card.ledger.sum(units_moved) + @slips.sum(slip => slip.change)
+
+fn units_moved(entry: Entry) -> Int {
+  if entry.movement == :count { 0 } else { entry.change }
+}
+
+pub fn Bin.new(fitting: Fitting, recorded: Size, real: Size) -> Bin {
+  claim result.card.fitting == fitting
+
+  var bin = Bin { card: Card(fitting, recorded), shelf: recorded }
+  bin.slip(0, :bad_stocktake, real - recorded)
+  bin
+}
+
+// The shelf is bare, though the record says that there's stock.
+pub fn Bin.is_secretly_empty(self) -> Bool { @shelf == 0 and @card.recorded > 0 }
+
+pub fn Bin.slip(edit self, hour: Int, mistake: Mistake, change: Int) {
+  proved require @shelf + change >= 0
+  claim identical(@card, old @card)
+
+  if change == 0 { return }
+  @shelf += change
+  @slips.push(Slip { hour, mistake, change })
+}
+
+pub fn Bin.sell(edit self, hour: Int, quantity: Int) {
+  proved require 0 < quantity <= @shelf
+  claim @shelf == old @shelf - quantity and @card.recorded == old @card.recorded - quantity
+  claim @card.fitting == old @card.fitting
+
+  @card.sell(hour, quantity)
+  @shelf -= quantity
+}
+
+// Returns the correction that was logged.
+pub fn Bin.count(edit self, hour: Int) -> Int {
+  claim @shelf == old @shelf and @card.recorded == @shelf
+  claim result == @shelf - old @card.recorded
+  claim @card.ledger == old @card.ledger + [Entry { hour, movement: :count, change: result }]
+  claim @card.fitting == old @card.fitting
+
+  @card.count(hour, @shelf)
+}
+
+pub fn Bin.reorder(edit self, hour: Int) { @card.reorder(hour) }
+pub fn Bin.send_van(edit self, hour: Int) { @card.send_van(hour) }
+
+// Puts away whatever is due. `short` says which of the supplier's deliveries lack a carton,
+// counting from one.
+pub fn Bin.receive(edit self, hour: Int, short: [Int]) {
+  claim @card.fitting == old @card.fitting
+
+  while @card.receive(hour) is some(order) {
+    @shelf += order.cartons * @card.fitting.carton
+    if order.source == :supplier and short.has(@card.received.count(it => it.source == :supplier)) {
+      @slip(hour, :short_delivery, -@card.fitting.carton)
+    }
+  }
+}
