@@ -1,0 +1,109 @@
+// One branch's bins, and how a plumber is served from them.
+import ../catalogue { Fitting }
+import ../office/watch { Reading }
+import ./bin { Bin }
+import ./visit { Need, Outcome, Visit }
+
+pub type Stockroom { pub readonly bins: List<Bin> }
+  claim @bins.size == Fitting.all.size
+  claim every i in 0..@bins.size { @bins[i].card.fitting == Fitting.all[i] }
+
+// What the last stocktake wrote down for a bin, and what was really there.
+pub data Stocktake { recorded: Size, real: Size }
+
+pub fn Stockroom.new(stocktake: fn(Fitting) -> Stocktake) -> Stockroom {
+  bins = Fitting.all.map(fitting => {
+    found = stocktake(fitting)
+    Bin(fitting, found.recorded, found.real)
+  })
+
+  Stockroom { bins }
+}
+
+pub fn Stockroom.bin(self, fitting: Fitting) -> read Bin { @bins[Int(fitting)] }
+
+fn Stockroom.lacks(self, fitting: Fitting, need: Need) -> Bool {
+  @bin(fitting).shelf < need.quantity
+}
+
+pub fn Stockroom.serve(edit self, hour: Int, visit: Visit) -> Outcome {
+  // The plumber buys exactly when every essential is really on the shelf.
+  claim result.is_sold == (every fitting, need in visit.list {
+    if need.is_essential { (old @bins)[Int(fitting)].shelf >= need.quantity }
+  })
+
+  // One who walks away takes nothing, and leaves no trace in the records.
+  claim if not result.is_sold { result.pence == 0 and identical(self, old self) }
+
+  missing = @missing_essentials(visit)
+  if not missing.is_empty() { return Outcome { is_sold: false, pence: 0, missing } }
+
+  // Slips come after the whole list is picked, so that one can't take a later line's stock.
+  outcome = @ring_up(hour, visit)
+  for fitting, need in visit.list {
+    if not outcome.missing.has(fitting) { @mispick(hour, fitting, need) }
+  }
+
+  outcome
+}
+
+fn Stockroom.missing_essentials(self, visit: Visit) -> List<Fitting> {
+  visit.list.filter((fitting, need) => need.is_essential and @lacks(fitting, need)).keys()
+}
+
+fn Stockroom.ring_up(edit self, hour: Int, visit: Visit) -> Outcome {
+  var pence = 0, missing = List<Fitting>()
+  for fitting, need in visit.list {
+    if @lacks(fitting, need) {
+      missing.push(fitting)
+    } else {
+      @bins[Int(fitting)].sell(hour, need.quantity)
+      pence += need.quantity * fitting.pence
+    }
+  }
+
+  Outcome { is_sold: true, pence, missing }
+}
+
+fn Stockroom.mispick(edit self, hour: Int, fitting: Fitting, need: Need) {
+  match need.pick {
+    :wrong_bin if not @lacks(fitting.neighbour(), need) => {
+      @bins[Int(fitting.neighbour())].slip(hour, :taken_in_error, -need.quantity)
+      @bins[Int(fitting)].slip(hour, :left_in_error, need.quantity)
+    }
+    :one_too_many if @bin(fitting).shelf > 0 => @bins[Int(fitting)].slip(hour, :too_many, -1)
+    else => {}
+  }
+}
+
+pub fn Stockroom.count(edit self, hour: Int, fitting: Fitting) -> Int {
+  claim @bin(fitting).card.recorded == @bin(fitting).shelf
+  claim result == @bin(fitting).shelf - old @bin(fitting).card.recorded
+  claim every i in 0..@bins.size { @bins[i].shelf == (old @bins)[i].shelf }
+
+  @bins[Int(fitting)].count(hour)
+}
+
+pub fn Stockroom.send_van(edit self, hour: Int, fitting: Fitting) {
+  @bins[Int(fitting)].send_van(hour)
+}
+
+pub fn Stockroom.reorder(edit self, hour: Int) {
+  for edit bin in @bins { bin.reorder(hour) }
+}
+
+pub fn Stockroom.receive(edit self, hour: Int, short_deliveries: Map<Fitting, List<Int>>) {
+  for edit bin in @bins {
+    bin.receive(hour, short_deliveries.get(bin.card.fitting) else [])
+  }
+}
+
+pub fn Stockroom.suggestions(self, now: Int) -> List<Reading> {
+  watch.suggest(@bins.map(bin => bin.card), now)
+}
+
+// Two stockrooms with the same records get the same suggestions, whatever is on their shelves.
+pub proof fn suggestions_ignore_the_shelves(one: Stockroom, other: Stockroom, now: Int) {
+  require every i in 0..one.bins.size { identical(one.bins[i].card, other.bins[i].card) }
+  claim one.suggestions(now) == other.suggestions(now)
+}

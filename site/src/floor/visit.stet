@@ -1,0 +1,14 @@
+// A plumber's call at the counter.
+import ../catalogue { Fitting }
+
+pub type Quantity = Int where it >= 1
+
+// How the picker will handle one line of a list.
+pub type Pick = right | wrong_bin | one_too_many
+
+pub data Need { quantity: Quantity, is_essential: Bool = true, pick: Pick = :right }
+pub data Visit { plumber: Text, job: Text, list: Map<Fitting, Need> }
+
+// `missing` is what the shelves couldn't supply: the extras that a buyer did without, or the
+// essentials that a plumber walked away for.
+pub data Outcome { is_sold: Bool, pence: Int, missing: List<Fitting> }
