@@ -3,7 +3,7 @@ import ../calendar
 import ../catalogue { Fitting }
 
 // The reorder point covers the supplier's lead time, and this many days more.
-const safety_days = 2
+const safety_days = 3
 pub const van_hours = 2
 
 pub table Movement | label: Str {
