@@ -1,0 +1,108 @@
+// A season runs one script twice: in the manager's branch, and in a twin where nobody ever counts a
+// bin or sends for a transfer. That's how it can tell which sales she saved.
+import ../calendar
+import ../catalogue { Fitting }
+import ../floor/script { Script }
+import ../floor/stockroom { Stockroom }
+import ../office/watch { Reading }
+import ./call { Call }
+
+pub table Errand | most_a_day: Int | pence: Int {
+  count          | 4               | 400
+  transfer       | 2               | 1500
+}
+
+pub data Decision { hour: Int, errand: Errand, fitting: Fitting }
+
+pub type Refusal = season_over | counted_today | van_on_the_road | none_left_today
+
+pub type Season {
+  pub readonly script: Frozen<Script>,
+  pub readonly branch: Stockroom,
+  pub readonly twin: Stockroom,
+  pub readonly calls: List<Call> = [],
+  pub readonly decisions: List<Decision> = [],
+  // These are chosen each morning, and stand for the day.
+  pub readonly suggestions: List<Reading>,
+}
+
+pub fn Season.new(script: Script) -> Season {
+  Season {
+    script: Frozen.of(script),
+    branch: script.opening,
+    twin: script.opening,
+    suggestions: script.opening.suggestions(0),
+  }
+}
+
+// The season as the manager finds it, after its unwatched first weeks.
+pub fn Season.at_handover(seed: Int) -> Season {
+  var season = Season(Script(seed))
+  season.run_until(calendar.handover)
+  season
+}
+
+// The hour that's about to begin.
+pub fn Season.now(self) -> Int { @calls.size }
+pub fn Season.is_over(self) -> Bool { @now() >= @script.visits.size }
+
+// Serves this hour's plumber, and gets ready for the next.
+pub fn Season.advance(edit self) {
+  hour = @now()
+  visit = @script.visits.get(hour) else return
+  @calls.push(Call { hour, here: @branch.serve(hour, visit), twin: @twin.serve(hour, visit) })
+  if not @is_over() { @begin_hour(hour + 1) }
+}
+
+fn Season.begin_hour(edit self, hour: Int) {
+  @branch.receive(hour, @script.short_deliveries)
+  @twin.receive(hour, @script.short_deliveries)
+  if calendar.is_morning(hour) {
+    @branch.reorder(hour)
+    @twin.reorder(hour)
+    @suggestions = @branch.suggestions(hour)
+  }
+}
+
+pub fn Season.run_until(edit self, hour: Int) {
+  while @now() < hour and not @is_over() { @advance() }
+}
+
+// The bins that this errand has been run for today.
+pub fn Season.done_today(self, errand: Errand) -> List<Fitting> {
+  today = calendar.day_of(@now())
+  @decisions
+    .filter(it => it.errand == errand and calendar.day_of(it.hour) == today)
+    .map(it => it.fitting)
+}
+
+pub fn Season.left_today(self, errand: Errand) -> Int {
+  errand.most_a_day - @done_today(errand).size
+}
+
+pub fn Season.refusal(self, errand: Errand, fitting: Fitting) -> Refusal? {
+  if @is_over() { return :season_over }
+  if errand == :count and @done_today(:count).has(fitting) { return :counted_today }
+  if errand == :transfer and @branch.bin(fitting).card.awaits_van() { return :van_on_the_road }
+  if @left_today(errand) <= 0 { :none_left_today } else { none }
+}
+
+pub fn Season.order(edit self, errand: Errand, fitting: Fitting) {
+  claim fails == (old @refusal(errand, fitting) is not none)
+  claim if fails { identical(self, old self) }
+  claim if succeeds {
+    @decisions == old @decisions + [Decision { hour: @now(), errand, fitting }]
+  }
+
+  // Nothing that the manager does reaches the twin.
+  claim identical(@twin, old @twin)
+
+  if @refusal(errand, fitting) is some(reason) { fail reason }
+  hour = @now()
+  match errand {
+    :count => _ = @branch.count(hour, fitting)
+    :transfer => @branch.send_van(hour, fitting)
+  }
+
+  @decisions.push(Decision { hour, errand, fitting })
+}

@@ -1,0 +1,64 @@
+import ../office/card { reorder_point }
+import ./fixtures { without_flux }
+
+test "left alone, a secretly empty bin is never reordered, and every sale is lost" {
+  var season = without_flux()
+  season.run_until(1000)
+  expect season.calls.count(call => call.verdict() == :lost) == 60
+  expect season.branch.bin(:flux).card.ledger.size == 1
+}
+
+test "a count brings an order next morning, and its carton of 15 saves 15 whole sales" {
+  var season = without_flux()
+  season.order(:count, :flux)
+  season.run_until(60)
+  saved = season.calls.filter(call => call.verdict() == :saved)
+  expect (saved.size, saved[0].hour, saved[0].here.pence) == (15, 36, 3090)
+}
+
+test "a transfer comes in two hours, and the shortage that it covers isn't ordered again" {
+  var season = without_flux()
+  season.run_until(11)
+  season.order(:count, :flux)
+  season.order(:transfer, :flux)
+  season.run_until(14)
+  expect season.calls[11..].map(call => call.verdict()) == [:lost, :lost, :saved]
+  expect season.branch.bin(:flux).card.on_order() == 0
+}
+
+test "a day has four counts and two transfers, and no bin gets the same one twice" {
+  var season = without_flux()
+  for fitting in Fitting.all[..4] { season.order(:count, fitting) }
+  for fitting in Fitting.all[..2] { season.order(:transfer, fitting) }
+  expect season.refusal(:count, :elbow_15) == :counted_today
+  expect season.refusal(:transfer, :elbow_15) == :van_on_the_road
+  season.run_until(11)
+  expect Errand.all.all(errand => season.refusal(errand, :flux) == :none_left_today)
+  season.run_until(12)
+  expect Errand.all.all(errand => season.refusal(errand, :elbow_15) is none)
+  season.run_until(60)
+  expect season.refusal(:count, :flux) == :season_over
+}
+
+type Pause = Int where 0 <= it <= 40
+
+test "whatever the manager does, the supplier is only asked to cover a new shortage" (
+  seed: u16,
+  steps: List<(Pause, Errand, Fitting)>,
+) {
+  var season = Season.at_handover(seed)
+  for (pause, errand, fitting) in steps {
+    season.run_until(season.now() + pause)
+    if season.refusal(errand, fitting) is none { season.order(errand, fitting) }
+  }
+
+  for bin in season.branch.bins {
+    (point, carton) = (reorder_point(bin.card.fitting), bin.card.fitting.carton)
+    orders = bin.card.received + bin.card.awaited
+    for order in orders.filter(it => it.source == :supplier) {
+      coming = orders.filter(it => it.placed < order.placed < it.due).sum(it => it.cartons * carton)
+      expect order.on_order == coming
+      expect point <= order.recorded + coming + order.cartons * carton < point + carton
+    }
+  }
+}
