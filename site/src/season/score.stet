@@ -1,0 +1,50 @@
+// What the manager's watch has been worth, measured against the unwatched twin.
+import ./call { Call, Verdict }
+import ./season { Errand, Season }
+
+pub const margin_percent = 40
+
+pub data Score {
+  saved: Int,
+  saved_pence: Int,
+  knock_on: Int,
+  knock_on_pence: Int,
+  walked: Int,
+  twin_walked: Int,
+  // This also has the extras that one branch could add to a ticket and the other couldn't.
+  extra_takings: Int,
+  counts: Int,
+  transfers: Int,
+}
+
+fn number_of(calls: [Call], verdict: Verdict) -> Int {
+  calls.count(call => call.verdict() == verdict)
+}
+
+// Scores the plumbers who came from the hour `since` on.
+pub fn Score.new(season: Season, since: Size) -> Score {
+  // The sales that are called saved, less the knock-on losses, are exactly the lead over the twin.
+  claim result.saved - result.knock_on == result.twin_walked - result.walked
+
+  calls = season.calls[since..]
+  Score {
+    saved: number_of(calls, :saved),
+    saved_pence: calls.filter(call => call.verdict() == :saved).sum(call => call.here.pence),
+    knock_on: number_of(calls, :knock_on),
+    knock_on_pence: calls.filter(call => call.verdict() == :knock_on).sum(call => call.twin.pence),
+    walked: calls.count(call => not call.here.is_sold),
+    twin_walked: calls.count(call => not call.twin.is_sold),
+    extra_takings: calls.sum(call => call.here.pence - call.twin.pence),
+    counts: season.decisions.count(it => it.errand == :count),
+    transfers: season.decisions.count(it => it.errand == :transfer),
+  }
+}
+
+pub fn Score.extras_pence(self) -> Int { @extra_takings - @saved_pence + @knock_on_pence }
+pub fn Score.margin(self) -> Int { @extra_takings * margin_percent / 100 }
+
+pub fn Score.spent(self) -> Int {
+  @counts * Errand.count.pence + @transfers * Errand.transfer.pence
+}
+
+pub fn Score.profit(self) -> Int { @margin() - @spent() }
