@@ -2,6 +2,7 @@
 //
 // A plumber who finds a bin empty leaves nothing on the till, so the record stops moving and never
 // falls to its reorder point. The only sign is a silence that's too long for that fitting.
+import ../calendar
 import ../catalogue { Fitting }
 import ./card { Card }
 
@@ -95,4 +96,11 @@ pub fn suggest(cards: [Card], now: Int) -> List<Reading> {
   var readings = ranked(cards, now)
   readings.truncate(most_suggestions)
   readings
+}
+
+// A transfer is worth its fee if the record shows less than half a day's sales, and nothing is due
+// for a day or more.
+pub fn needs_transfer(card: Card, now: Int) -> Bool {
+  is_nearly_out = card.recorded * 2 * calendar.days_a_week < card.fitting.weekly_units
+  is_nearly_out and card.awaited.all(order => order.due >= now + calendar.hours_a_day)
 }

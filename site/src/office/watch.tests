@@ -41,3 +41,14 @@ test "with nothing amiss, the bins that were handled most since a count are sugg
   expect suggest([counted, busy], 2).map(it => it.fitting) == [:flux, :solder]
   expect suggest([], 2) == []
 }
+
+// P-traps sell 3.2 a day, and take three days to come.
+test "a transfer is advised for a bin that's nearly out, unless stock is about to come" {
+  expect not needs_transfer(Card(:p_trap, 2), 0)
+  var card = Card(:p_trap, 1)
+  expect needs_transfer(card, 0)
+  card.reorder(0)
+  expect needs_transfer(card, 24) and not needs_transfer(card, 25)
+  card.send_van(0)
+  expect not needs_transfer(card, 0)
+}
