@@ -1,0 +1,58 @@
+import icons { Icon }
+import ../calendar
+import ./session { Pace }
+
+pub view TopBar() {
+  <header class="dark">
+    <hgroup>
+      <p>"Trade Counter"</p>
+      <h1>"Stock Watch"</h1>
+    </hgroup>
+    <Today/>
+    <Controls/>
+  </header>
+}
+
+view Today() {
+  <div class="today">
+    <p id="clock">
+      if session.season.is_over() {
+        "The season is over"
+      } else {
+        "{calendar.weekday(session.now)} {calendar.clock(session.now)}"
+        <span>" week {calendar.week_of(session.now)} of {calendar.weeks}"</span>
+      }
+    </p>
+    <div class="track"><div style.width="{100 * session.now / calendar.season_end}%"></div></div>
+  </div>
+}
+
+view Controls() {
+  <div class="controls">
+    <button
+      class="primary play"
+      disabled={session.season.is_over()}
+      on.click={session.play_or_pause()}
+    >
+      if session.is_playing {
+        <Icon name={icons.pause}/>"Pause"
+      } else {
+        <Icon name={icons.play}/>"Play"
+      }
+    </button>
+    <div class="segmented" role="group" aria-label="Speed">
+      for pace in Pace.all {
+        <button aria-pressed={pace == session.pace} on.click={session.set_pace(pace)}>
+          {pace.label}
+        </button>
+      }
+    </div>
+    <button
+      aria-label="Next morning"
+      disabled={session.season.is_over()}
+      on.click={session.skip_to_morning()}
+    >
+      <Icon name={icons.skip_forward}/><span class="wide-only">"Next morning"</span>
+    </button>
+  </div>
+}

@@ -1,0 +1,63 @@
+.wall { padding: 0.8rem 1rem 1rem; border-radius: var(--panel-radius); color: #f4efe7; background: var(--navy); }
+
+header { display: flex; flex-wrap: wrap; align-items: baseline; gap: 0.2rem 0.75rem; }
+header p { flex: 1 1 14rem; margin: 0; font-size: 0.82rem; color: #aebccb; }
+header label { align-self: center; font-size: 0.85rem; }
+
+/* The bottom border is the racking's beam. */
+.aisle {
+  display: grid;
+  grid-template-columns: repeat(6, minmax(0, 1fr));
+  gap: 0.5rem;
+  padding: 0.55rem 0.3rem 0;
+  border-bottom: 6px solid var(--copper);
+}
+
+.bin {
+  --plastic: #2f6297;
+  position: relative;
+  display: block;
+  padding: 0;
+  border-radius: 7px 7px 2px 2px;
+  background: linear-gradient(#0f1822, #1d3652);
+  box-shadow: inset 0 0 0 2px var(--plastic);
+}
+.bin.flagged { --plastic: var(--amber); }
+
+.pile { display: flex; justify-content: center; align-items: end; height: 3.3rem; padding-inline: 0.8rem; overflow: hidden; }
+.piece { flex: 0 1 2.4rem; min-width: 0; width: 2.4rem; height: 2.4rem; margin: 0 -0.45rem -0.2rem; rotate: -8deg; transition: opacity 0.4s; }
+.piece:nth-child(2n) { rotate: 14deg; translate: 0 -3px; }
+.piece:nth-child(3n) { rotate: -20deg; }
+.piece.phantom { opacity: 0.16; filter: grayscale(1); }
+
+.front {
+  display: flex;
+  flex-wrap: wrap;
+  align-items: center;
+  justify-content: space-between;
+  padding: 0.15rem 0.35rem 0.05rem;
+  border: 4px solid var(--plastic);
+  color: #1b2531;
+  background: #fbf8f1;
+  line-height: 1.2;
+}
+.name { flex: 1 0 100%; font-size: 0.78rem; font-weight: 600; text-align: start; white-space: nowrap; }
+.code { font-size: 0.7rem; color: #5d6876; }
+.recorded { font-size: 1.05rem; font-variant-numeric: tabular-nums; }
+.real { padding: 0 0.25rem; border-radius: 3px; font-size: 0.7rem; color: #5d6876; }
+.real.adrift { color: #5b2ea6; background: #e9defa; font-weight: 600; }
+.real.bare { color: #fff; background: #c23a32; }
+
+.tags { position: absolute; inset: -0.25rem -0.15rem auto; z-index: 1; display: flex; }
+.tag { display: flex; align-items: center; gap: 0.2rem; padding: 0 0.4rem; border-radius: 4px; font-size: 0.68rem; font-weight: 700; line-height: 1.6; white-space: nowrap; }
+.concern { color: #ffe2a8; background: #5a4a26; }
+.flagged .concern { color: #2b1d00; background: var(--amber); }
+.coming { margin-inline-start: auto; color: #0d2b47; background: #bfe0ff; }
+.coming :global(svg) { width: 0.8rem; height: 0.8rem; }
+
+@media (width < 46rem) {
+  .wall { padding-inline: 0.5rem; }
+  .aisle { grid-template-columns: repeat(3, minmax(0, 1fr)); }
+  .front { padding-inline: 0.2rem; }
+  .name { font-size: 0.72rem; }
+}

@@ -1,0 +1,96 @@
+// The wall of bins, as the records have it. With the real shelves shown, phantom stock fades out.
+import icons { Icon }
+import ../catalogue { Aisle, Fitting }
+import ../office/card { reorder_point }
+import ../office/watch { Concern }
+import ./fitting_picture { FittingPicture }
+import ./session
+
+const fullest_pile = 5
+
+// How many pictures stand for this much stock. Only an empty bin has none.
+fn pile_size(fitting: Fitting, units: Int) -> Int {
+  (units * fullest_pile).ceil_div(reorder_point(fitting) + fitting.carton).clamp(0, fullest_pile)
+}
+
+table tag(concern: Concern) -> Str? {
+  :silent     => "Silent"
+  :below_zero => "Below zero"
+  :quiet      => "Quiet"
+  :routine    => none
+}
+
+pub view Wall() {
+  <section class="wall dark" aria-label="Stockroom">
+    <header>
+      <h2>"Stockroom"</h2>
+      <p>
+        if session.shows_shelves {
+          "Faded stock exists only on paper. The watch can't see this."
+        } else {
+          "As the records have it, which may not be how it is."
+        }
+      </p>
+      <label>
+        <input
+          type="checkbox"
+          role="switch"
+          checked={session.shows_shelves}
+          on.change={session.show_shelves(checked)}
+        />
+        "Peek at the real shelves"
+      </label>
+    </header>
+    for aisle in Aisle.all {
+      <div class="aisle" role="group" aria-label={aisle.label}>
+        for fitting in Fitting.all.filter(it => it.aisle() == aisle) {
+          <BinFront fitting={fitting}/>
+        }
+      </div>
+    }
+  </section>
+}
+
+view BinFront(fitting: Fitting) {
+  live bin = session.season.branch.bin(fitting)
+  live concern = watch.assess(@bin.card, session.now).concern
+
+  <div class="bin" class.flagged={@concern.is_flagged} data-bin={fitting.name}>
+    <span class="tags">
+      if tag(@concern) is some(word) { <span class="tag concern">{word}</span> }
+      if @bin.card.on_order() > 0 {
+        <span class="tag coming"><Icon name={icons.truck}/>"+{@bin.card.on_order()}"</span>
+      }
+    </span>
+    <Pile
+      fitting={fitting}
+      recorded={@bin.card.recorded}
+      solid={if session.shows_shelves { @bin.shelf } else { @bin.card.recorded }}
+    />
+    <span class="front">
+      <span class="name">{fitting.label}</span>
+      <span class="code">{fitting.bin_code()}</span>
+      if session.shows_shelves {
+        <span
+          class="real"
+          class.adrift={@bin.shelf != @bin.card.recorded}
+          class.bare={@bin.is_secretly_empty()}
+        >
+          "{@bin.shelf} real"
+        </span>
+      }
+      <b class="recorded">"{@bin.card.recorded}"</b>
+    </span>
+  </div>
+}
+
+view Pile(fitting: Fitting, recorded: Int, solid: Int) {
+  <span class="pile">
+    for place in 0..pile_size(fitting, max(recorded, solid)) {
+      <FittingPicture
+        fitting={fitting}
+        class={if place < pile_size(fitting, solid) { "piece" } else { "piece phantom" }}
+      />
+    }
+  </span>
+}
