@@ -1,9 +1,17 @@
+import widgets/toasts
+import ./ui/rounds { Rounds }
 import ./ui/top_bar { TopBar }
 import ./ui/wall { Wall }
 
 view Page() {
   <div>
     <TopBar/>
-    <main><Wall/></main>
+    <main>
+      <div class="workbench">
+        <Rounds/>
+        <Wall/>
+      </div>
+    </main>
+    <toasts.ToastList/>
   </div>
 }

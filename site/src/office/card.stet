@@ -16,6 +16,11 @@ pub table Movement | label: Str {
 
 pub data Entry { hour: Int, movement: Movement, change: Int }
 
+// `recorded` is what the card said before the count.
+pub data Count { hour: Int, recorded: Int, correction: Int }
+
+pub fn Count.found(self) -> Int { @recorded + @correction }
+
 pub table Source | label: Str        | movement: Movement {
   supplier       | "Supplier"        | :delivery
   van            | "Urgent transfer" | :transfer
@@ -82,6 +87,20 @@ pub fn Card.count(edit self, hour: Int, found: Int) -> Int {
   correction = found - @recorded
   @post(hour, :count, correction)
   correction
+}
+
+// Every count in the ledger, oldest first.
+pub fn Card.counts(self) -> List<Count> {
+  var counts = List<Count>(), balance = 0
+  for entry in @ledger {
+    if entry.movement == :count {
+      counts.push(Count { hour: entry.hour, recorded: balance, correction: entry.change })
+    }
+
+    balance += entry.change
+  }
+
+  counts
 }
 
 // A review leaves no shortage, and does nothing without one, so none can be ordered twice.

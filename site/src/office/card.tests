@@ -39,4 +39,5 @@ test "a count is logged even when the record was right" {
   expect card.count(2, 0) == -26
   expect card.count(3, 0) == 0
   expect card.ledger.map(entry => entry.change) == [30, -4, -26, 0]
+  expect card.counts().map(it => (it.hour, it.recorded, it.found())) == [(2, 26, 0), (3, 0, 0)]
 }

@@ -1,6 +1,10 @@
 // The season that's being played, and the clock that drives it.
+import widgets/toasts
+import ./words
 import ../calendar
-import ../season/season { Season }
+import ../catalogue { Fitting }
+import ../season/routine { Routine }
+import ../season/season { Errand, Season }
 
 // Its first morning has two empty bins and a false alarm, which makes a good introduction.
 const first_seed = 4
@@ -11,9 +15,17 @@ pub table Pace | label: Str | hour: Duration {
   fast         | "12×"      | 125ms
 }
 
+// What happens on a morning whose list has a flagged bin.
+pub table OnFlag | label: Str {
+  pause          | "Pause for me"
+  carry_on       | "Keep playing"
+  delegate       | "Let my deputy act"
+}
+
 pub var season = Season.at_handover(first_seed)
 pub var is_playing = false
 pub var pace = Pace.slow
+pub var on_flag = OnFlag.pause
 pub var shows_shelves = false
 
 pub live now = @season.now()
@@ -30,7 +42,29 @@ task run_clock {
 
 fn pass_hour() {
   @season.advance()
-  if @season.is_over() { @is_playing = false }
+  if @season.is_over() {
+    @is_playing = false
+  } else if calendar.is_morning(@season.now()) {
+    begin_day()
+  }
+}
+
+fn begin_day() {
+  match @on_flag {
+    :pause => if @season.suggestions.any(it => it.concern.is_flagged) { @is_playing = false }
+    :carry_on => {}
+    :delegate => Routine.deputy.do_rounds(edit @season)
+  }
+}
+
+// The deputy starts at once, on what's left of today's list.
+pub fn set_on_flag(chosen: OnFlag) {
+  @on_flag = chosen
+  if chosen == :delegate { begin_day() }
+}
+
+pub fn order(errand: Errand, fitting: Fitting) {
+  @season.order(errand, fitting) catch reason { toasts.show(words.refusal(reason), kind: :warning) }
 }
 
 pub fn play_or_pause() { @is_playing = not @is_playing and not @season.is_over() }

@@ -1,0 +1,40 @@
+// The controls for a count or a transfer, wherever one is offered.
+import icons { Icon }
+import ../calendar
+import ../catalogue { Fitting }
+import ../season/season { Errand }
+import ./session
+import ./words
+
+table verb(errand: Errand) -> Str {
+  :count    => "Count"
+  :transfer => "Transfer"
+}
+
+// While the errand can't be run, the button says why.
+pub view ErrandButton(errand: Errand, fitting: Fitting) {
+  live refusal = session.season.refusal(errand, fitting)
+
+  <button
+    class="small"
+    aria-label="{verb(errand)} {fitting.label}"
+    disabled={@refusal is not none}
+    on.click={session.order(errand, fitting)}
+  >
+    <Icon name={if errand == :count { icons.clipboard_check } else { icons.truck }}/>
+    match (@refusal, errand) {
+      (some(why), _) => "{words.refusal(why)}"
+      (none, :count) => "Count this bin · {words.fee(errand.pence)}"
+      (none, :transfer) => "Transfer {fitting.carton} urgently · {words.fee(errand.pence)}"
+    }
+  </button>
+}
+
+// What today's count of this bin found, if there was one.
+pub view Finding(fitting: Fitting) {
+  count = session.season.branch.bin(fitting).card.counts().last() else return
+
+  if calendar.day_of(count.hour) == calendar.day_of(session.now) {
+    <p class="finding" class.bare={count.found() == 0} role="status">{words.finding(count)}</p>
+  }
+}

@@ -1,0 +1,72 @@
+import test_tabs { css, open_tab, wait }
+import ../catalogue { Fitting }
+import ../season/season { Season }
+
+with test_tabs
+
+// This goes by the plumbers' lists, where the page goes by the ledger.
+fn plumbers_since_a_sale(fitting: Fitting) -> Int {
+  season = Season.at_handover(4)
+  season.calls.reversed().find_where(call => {
+    was_wanted = season.script.visits[call.hour].list.has(fitting)
+    was_wanted and call.here.is_sold and not call.here.missing.has(fitting)
+  }) else panic("it has never sold")
+}
+
+test "the first morning suggests three silent bins, and says why" {
+  tab = open_tab("/")
+  expect tab.texts(css("#suggestions h3")) == ["Solder reel", "Isolating valve", "Bottle trap"]
+  expect [Fitting.solder, :isolator, :bottle_trap].map(plumbers_since_a_sale) == [68, 26, 36]
+
+  // 86% of plumbers don't buy a bottle trap, and 0.86 to the power of 36 is 1 in 228.
+  expect tab.texts(css("#suggestions .note")) == [
+    "None sold to the last 68 plumbers, with 15 on record. The chance of that is under 1 in 1,000.",
+    "None sold to the last 26 plumbers, with 61 on record. The chance of that is under 1 in 1,000.",
+    "None sold to the last 36 plumbers, with 16 on record. The chance of that is 1 in 228.",
+  ]
+}
+
+test "a count corrects the record, once, and an empty bin is then offered a transfer" {
+  tab = open_tab("/")
+  tab.double_click("Count Solder reel")
+  tab.click("Count Bottle trap")
+  expect tab.texts(css(".finding"))
+    == ["The bin was empty. Record corrected by −15.", "Found 17. Record corrected by +1."]
+  expect tab.texts(css("[data-bin=solder] .recorded")) == ["0"]
+  expect tab.texts(css("#counts-left")) == ["2 counts left"]
+  expect tab.texts(css("#running-out .note")) == ["0 on record. It will be reordered next morning."]
+  tab.click("Next morning")
+  expect tab.texts(css("#running-out .note")) == ["0 on record. 15 on order, due Thursday 06:00."]
+  expect tab.texts(css("#counts-left")) == ["4 counts left"]
+}
+
+test "a transfer is sent once, and is on the shelf two hours later" {
+  tab = open_tab("/")
+  tab.click("Count Solder reel")
+  tab.double_click("Transfer Solder reel")
+  expect tab.is_disabled("Transfer Solder reel")
+  expect tab.texts(css("#transfers-left")) == ["1 transfer left"]
+  expect tab.texts(css("[data-bin=solder] .coming")) == ["+15"]
+  tab.click("Play")
+  wait(3100ms)
+  expect tab.texts(css("[data-bin=solder] .recorded")) == ["15"]
+  expect tab.count(css("#running-out li")) == 0
+}
+
+test "play pauses on a flagged morning, unless it's told to keep going" {
+  tab = open_tab("/")
+  tab.click("Play")
+  wait(1m)
+  expect tab.texts(css("#clock")) == ["Tuesday 06:00 week 3 of 8"]
+  tab.type("On a flagged morning", "Keep playing")
+  tab.click("Play")
+  wait(20s)
+  expect tab.texts(css("#clock")) == ["Wednesday 07:00 week 3 of 8"]
+}
+
+test "the deputy finishes today's list without repeating the manager's work" {
+  tab = open_tab("/")
+  tab.click("Count Solder reel")
+  tab.type("On a flagged morning", "Let my deputy act")
+  expect tab.texts(css("#counts-left, #transfers-left")) == ["1 count left", "0 transfers left"]
+}
