@@ -30,4 +30,5 @@ main { display: grid; grid-template-columns: minmax(0, 1fr); gap: 0.9rem; paddin
 
 @media (width >= 72rem) {
   .workbench { grid-template-columns: 24rem minmax(0, 1fr); }
+  .rounds { grid-row: span 2; }
 }

@@ -1,4 +1,5 @@
 import widgets/toasts
+import ./ui/counter { Counter }
 import ./ui/rounds { Rounds }
 import ./ui/top_bar { TopBar }
 import ./ui/wall { Wall }
@@ -9,6 +10,7 @@ view Page() {
     <main>
       <div class="workbench">
         <Rounds/>
+        <Counter/>
         <Wall/>
       </div>
     </main>

@@ -31,7 +31,7 @@ test "a count corrects the record, once, and an empty bin is then offered a tran
   tab.double_click("Count Solder reel")
   tab.click("Count Bottle trap")
   expect tab.texts(css(".finding"))
-    == ["The bin was empty. Record corrected by −15.", "Found 17. Record corrected by +1."]
+    == ["Bin empty. Record corrected by −15.", "Found 17. Record corrected by +1."]
   expect tab.texts(css("[data-bin=solder] .recorded")) == ["0"]
   expect tab.texts(css("#counts-left")) == ["2 counts left"]
   expect tab.texts(css("#running-out .note")) == ["0 on record. It will be reordered next morning."]

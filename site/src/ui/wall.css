@@ -55,6 +55,11 @@ header label { align-self: center; font-size: 0.85rem; }
 .coming { margin-inline-start: auto; color: #0d2b47; background: #bfe0ff; }
 .coming :global(svg) { width: 0.8rem; height: 0.8rem; }
 
+.just-sold { position: absolute; top: 1.7rem; right: 0.3rem; padding: 0 0.35rem; border-radius: 1rem; font-size: 0.78rem; font-weight: 700; color: #1b2531; background: #fff; }
+
+@media (prefers-reduced-motion: no-preference) { .just-sold { animation: lift 0.35s ease-out; } }
+@keyframes lift { from { translate: 0 1rem; opacity: 0; } }
+
 @media (width < 46rem) {
   .wall { padding-inline: 0.5rem; }
   .aisle { grid-template-columns: repeat(3, minmax(0, 1fr)); }

@@ -5,6 +5,7 @@ import ../office/card { reorder_point }
 import ../office/watch { Concern }
 import ./fitting_picture { FittingPicture }
 import ./session
+import ./words
 
 const fullest_pile = 5
 
@@ -67,6 +68,11 @@ view BinFront(fitting: Fitting) {
       recorded={@bin.card.recorded}
       solid={if session.shows_shelves { @bin.shelf } else { @bin.card.recorded }}
     />
+    if @bin.card.ledger.last() is some(entry)
+        and entry.movement == :sale
+        and entry.hour == session.now - 1 {
+      <span class="just-sold" key={entry.hour}>{words.signed(entry.change)}</span>
+    }
     <span class="front">
       <span class="name">{fitting.label}</span>
       <span class="code">{fitting.bin_code()}</span>

@@ -32,7 +32,7 @@ pub fn reason(reading: Reading) -> Text {
 
 pub fn finding(count: Count) -> Text {
   if count.correction == 0 { return "Found {count.found()}, just as recorded." }
-  found = if count.found() == 0 { "The bin was empty" } else { "Found {count.found()}" }
+  found = if count.found() == 0 { "Bin empty" } else { "Found {count.found()}" }
   "{found}. Record corrected by {signed(count.correction)}."
 }
 
