@@ -1,6 +1,9 @@
 import widgets/toasts
+import widgets/tooltips
 import ./ui/counter { Counter }
 import ./ui/rounds { Rounds }
+import ./ui/sales_chart { SalesChart }
+import ./ui/scoreboard { Scoreboard }
 import ./ui/top_bar { TopBar }
 import ./ui/wall { Wall }
 
@@ -9,11 +12,14 @@ view Page() {
     <TopBar/>
     <main>
       <div class="workbench">
+        <Scoreboard/>
         <Rounds/>
         <Counter/>
         <Wall/>
       </div>
+      <SalesChart/>
     </main>
+    <tooltips.Tooltips/>
     <toasts.ToastList/>
   </div>
 }

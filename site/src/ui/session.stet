@@ -4,6 +4,7 @@ import ./words
 import ../calendar
 import ../catalogue { Fitting }
 import ../season/routine { Routine }
+import ../season/score { Score }
 import ../season/season { Errand, Season }
 
 // Its first morning has two empty bins and a false alarm, which makes a good introduction.
@@ -29,6 +30,7 @@ pub var on_flag = OnFlag.pause
 pub var shows_shelves = false
 
 pub live now = @season.now()
+pub live score = Score(@season, calendar.handover)
 
 task run_clock {
   run while @is_playing

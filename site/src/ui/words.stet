@@ -2,6 +2,7 @@
 import ../calendar
 import ../office/card { Card, Count }
 import ../office/watch { Reading }
+import ../season/score { Score }
 import ../season/season { Refusal }
 
 pub fn money(pence: Int) -> Text {
@@ -46,6 +47,10 @@ pub fn coming(card: Card) -> Text {
   }
 
   "{card.on_order()} on order, {if card.awaited.size > 1 { "the first " } else { "" }}due {calendar.weekday(due)} {calendar.clock(due)}."
+}
+
+pub fn errands(score: Score) -> Text {
+  "{score.counts.with_noun("count", "counts")}, {score.transfers.with_noun("transfer", "transfers")}"
 }
 
 pub table refusal(why: Refusal) -> Str {
