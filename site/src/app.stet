@@ -1,9 +1,11 @@
 import widgets/toasts
 import widgets/tooltips
+import ./ui/bin_sheet { BinSheet }
 import ./ui/counter { Counter }
 import ./ui/rounds { Rounds }
 import ./ui/sales_chart { SalesChart }
 import ./ui/scoreboard { Scoreboard }
+import ./ui/session
 import ./ui/top_bar { TopBar }
 import ./ui/wall { Wall }
 
@@ -19,6 +21,7 @@ view Page() {
       </div>
       <SalesChart/>
     </main>
+    if session.overlay is some(:bin(fitting)) { <BinSheet fitting={fitting}/> }
     <tooltips.Tooltips/>
     <toasts.ToastList/>
   </div>

@@ -81,3 +81,26 @@ pub fn Bin.receive(edit self, hour: Int, short: [Int]) {
     }
   }
 }
+
+pub data Level { hour: Int, units: Int }
+
+pub fn Bin.recorded_history(self) -> List<Level> {
+  running_totals(@card.ledger.map(entry => (entry.hour, entry.change)))
+}
+
+pub fn Bin.real_history(self) -> List<Level> {
+  booked = @card.ledger.map(entry => (entry.hour, units_moved(entry)))
+  running_totals(booked + @slips.map(slip => (slip.hour, slip.change)))
+}
+
+// The level at the end of each hour that had a change.
+fn running_totals(changes: [(Int, Int)]) -> List<Level> {
+  var levels = List<Level>(), units = 0
+  for (hour, change) in changes.sorted() {
+    units += change
+    if levels.last()?.hour == hour { _ = levels.pop() }
+    levels.push(Level { hour, units })
+  }
+
+  levels
+}

@@ -25,3 +25,13 @@ test "a bad stocktake is a slip, and a good one isn't" {
   expect Bin(:flux, 20, 20).slips == []
   expect not Bin(:flux, 0, 0).is_secretly_empty()
 }
+
+test "the two histories part at a slip, and meet again at a count" {
+  var bin = Bin(:bath_flexi, 5, 5)
+  bin.reorder(0)
+  bin.receive(24, [1])
+  bin.sell(24, 2)
+  _ = bin.count(30)
+  expect bin.recorded_history().map(it => (it.hour, it.units)) == [(0, 5), (24, 28), (30, 3)]
+  expect bin.real_history().map(it => (it.hour, it.units)) == [(0, 5), (24, 3), (30, 3)]
+}

@@ -23,6 +23,10 @@ pub table OnFlag | label: Str {
   delegate       | "Let my deputy act"
 }
 
+// What's open over the page.
+pub type Overlay = | bin(Fitting)
+
+pub var overlay: Overlay? = none
 pub var season = Season.at_handover(first_seed)
 pub var is_playing = false
 pub var pace = Pace.slow
@@ -33,7 +37,7 @@ pub live now = @season.now()
 pub live score = Score(@season, calendar.handover)
 
 task run_clock {
-  run while @is_playing
+  run while @is_playing and @overlay is none
   restart on @pace
 
   loop {
@@ -70,6 +74,8 @@ pub fn order(errand: Errand, fitting: Fitting) {
 }
 
 pub fn play_or_pause() { @is_playing = not @is_playing and not @season.is_over() }
+pub fn open(chosen: Overlay) { @overlay = chosen }
+pub fn close_overlay() { @overlay = none }
 pub fn set_pace(chosen: Pace) { @pace = chosen }
 pub fn show_shelves(is_shown: Bool) { @shows_shelves = is_shown }
 

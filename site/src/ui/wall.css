@@ -2,7 +2,6 @@
 
 header { display: flex; flex-wrap: wrap; align-items: baseline; gap: 0.2rem 0.75rem; }
 header p { flex: 1 1 14rem; margin: 0; font-size: 0.82rem; color: #aebccb; }
-header label { align-self: center; font-size: 0.85rem; }
 
 /* The bottom border is the racking's beam. */
 .aisle {
@@ -22,6 +21,8 @@ header label { align-self: center; font-size: 0.85rem; }
   background: linear-gradient(#0f1822, #1d3652);
   box-shadow: inset 0 0 0 2px var(--plastic);
 }
+.bin:hover { --plastic: #5b9be0; }
+.bin.flagged:hover { --plastic: #ffd87f; }
 .bin.flagged { --plastic: var(--amber); }
 
 .pile { display: flex; justify-content: center; align-items: end; height: 3.3rem; padding-inline: 0.8rem; overflow: hidden; }

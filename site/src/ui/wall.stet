@@ -4,6 +4,7 @@ import ../catalogue { Aisle, Fitting }
 import ../office/card { reorder_point }
 import ../office/watch { Concern }
 import ./fitting_picture { FittingPicture }
+import ./peek_switch { PeekSwitch }
 import ./session
 import ./words
 
@@ -29,18 +30,10 @@ pub view Wall() {
         if session.shows_shelves {
           "Faded stock exists only on paper. The watch can't see this."
         } else {
-          "As the records have it, which may not be how it is."
+          "As the records have it. Open any bin to count it."
         }
       </p>
-      <label>
-        <input
-          type="checkbox"
-          role="switch"
-          checked={session.shows_shelves}
-          on.change={session.show_shelves(checked)}
-        />
-        "Peek at the real shelves"
-      </label>
+      <PeekSwitch/>
     </header>
     for aisle in Aisle.all {
       <div class="aisle" role="group" aria-label={aisle.label}>
@@ -56,7 +49,12 @@ view BinFront(fitting: Fitting) {
   live bin = session.season.branch.bin(fitting)
   live concern = watch.assess(@bin.card, session.now).concern
 
-  <div class="bin" class.flagged={@concern.is_flagged} data-bin={fitting.name}>
+  <button
+    class="plain bin"
+    on.click={session.open(:bin(fitting))}
+    class.flagged={@concern.is_flagged}
+    data-bin={fitting.name}
+  >
     <span class="tags">
       if tag(@concern) is some(word) { <span class="tag concern">{word}</span> }
       if @bin.card.on_order() > 0 {
@@ -87,7 +85,7 @@ view BinFront(fitting: Fitting) {
       }
       <b class="recorded">"{@bin.card.recorded}"</b>
     </span>
-  </div>
+  </button>
 }
 
 view Pile(fitting: Fitting, recorded: Int, solid: Int) {

@@ -1,0 +1,51 @@
+import test_tabs { css, open_tab, wait }
+
+with test_tabs
+
+test "a bin's sheet draws its record, and keeps the shelf back until a peek" {
+  tab = open_tab("/")
+  tab.click(css("[data-bin=solder]"))
+  expect tab.texts(css("dialog dd")) == ["15", "?", "0", "11"]
+  expect tab.texts(css("#ledger li"))[0] == "Fri wk 1, 09:00 Sale −2"
+  record = tab.attribute(css("path.record"), "d") else ""
+  expect record.starts_with("M0 -33H1V-31") and record.ends_with("H51V-15H120")
+  expect tab.attribute(css("rect.silence"), "x") == "52"
+  expect tab.attribute(css("path.reorder"), "d") == "M0 -11H180"
+  expect tab.count(css("path.shelf, #slips")) == 0
+
+  tab.click(css("dialog .peek input"))
+  expect tab.texts(css("dialog dd")) == ["15", "0", "0", "11"]
+  shelf = tab.attribute(css("path.shelf"), "d") else ""
+  expect shelf.starts_with("M0 -18H1V-16") and shelf.ends_with("H51V0H120")
+  expect tab.texts(css("#slips li")) == ["Mon wk 1, 06:00 Miscounted at the last stocktake −15"]
+}
+
+test "a count goes in the ledger and on the chart" {
+  tab = open_tab("/")
+  tab.click(css("[data-bin=solder]"))
+  tab.click(css("dialog [aria-label^=Count]"))
+  expect tab.texts(css("#ledger li"))[0] == "Mon wk 3, 06:00 Count −15"
+  expect tab.attribute(css("path.count"), "d") == "M120 0h0.01"
+  expect tab.texts(css("dialog button:disabled")) == ["Counted today"]
+}
+
+test "any bin can be counted on a hunch, until the day's counts run out" {
+  tab = open_tab("/")
+  for fitting in Fitting.all[..4] {
+    tab.click(css("[data-bin={fitting.name}]"))
+    tab.click("Count {fitting.label}")
+    tab.click("Close")
+  }
+
+  expect tab.texts(css("#suggestions button:disabled")) == List.filled(3, "None left today")
+}
+
+test "the clock waits while a sheet is open, and then goes on" {
+  tab = open_tab("/")
+  tab.click("Play")
+  tab.click(css("[data-bin=flux]"))
+  wait(10s)
+  tab.press("escape")
+  wait(1600ms)
+  expect tab.texts(css("#clock")) == ["Monday 07:00 week 3 of 8"]
+}
