@@ -26,6 +26,10 @@ main { display: grid; grid-template-columns: minmax(0, 1fr); gap: 0.9rem; paddin
 
 .thumbnail { flex: none; width: 2.8rem; height: 2.8rem; padding: 0.3rem; border-radius: 8px; background: #22405f; }
 
+/* Tables and fields take their color from this. */
+.panel, dialog { --background: var(--panel); }
+
+[role="tabpanel"] { margin-top: 0.8rem; }
 .peek { font-size: 0.85rem; }
 
 .legend { display: flex; flex-wrap: wrap; gap: 0.2rem 1.2rem; margin: 0; padding: 0; font-size: 0.8rem; }

@@ -1,6 +1,7 @@
 import widgets/toasts
 import widgets/tooltips
 import ./ui/bin_sheet { BinSheet }
+import ./ui/books { Books }
 import ./ui/counter { Counter }
 import ./ui/rounds { Rounds }
 import ./ui/sales_chart { SalesChart }
@@ -20,6 +21,7 @@ view Page() {
         <Wall/>
       </div>
       <SalesChart/>
+      <Books/>
     </main>
     if session.overlay is some(:bin(fitting)) { <BinSheet fitting={fitting}/> }
     <tooltips.Tooltips/>

@@ -9,5 +9,4 @@ dt { font-size: 0.78rem; color: var(--muted-foreground); }
 dd { margin: 0; font-size: 1.6rem; font-weight: 700; line-height: 1.2; }
 .real { color: var(--real); }
 
-ul { margin: -0.5rem 0 0; padding: 0; font-size: 0.82rem; }
-li { display: grid; grid-template-columns: 7.5rem 1fr auto; gap: 0.5rem; margin: 0; padding: 0.25rem 0; border-top: 1px solid var(--border); }
+section { --gap: 0.4rem; }

@@ -1,16 +1,27 @@
 // A drawer with one bin's whole story. The clock waits while it's open.
+import fields
 import icons { Icon }
+import extra/data_table { column }
 import widgets/dialog
-import ../calendar
 import ../catalogue { Fitting }
 import ../floor/bin { Bin }
 import ../office/watch
 import ./errands { ErrandButton, Finding }
 import ./fitting_picture { FittingPicture }
+import ./log_table { LogTable, when_column }
 import ./peek_switch { PeekSwitch }
 import ./session
 import ./stock_chart { StockChart }
 import ./words
+
+data ChangeRow { hour: Int, what: Text, change: Int }
+ChangeRow is fields.Fields
+
+const change_columns = [
+  when_column("When"),
+  column("what", "What", cell_class: "wrap"),
+  column("change", "Units"),
+]
 
 pub view BinSheet(fitting: Fitting) {
   live bin = session.season.branch.bin(fitting)
@@ -70,29 +81,27 @@ view Figures(bin: Bin) {
 }
 
 view Slips(bin: Bin) {
-  <h3 class="real">"What the office never saw"</h3>
-  if bin.slips.is_empty() {
-    <p class="note">"Nobody has made a mistake with this bin."</p>
-  } else {
-    <ul id="slips">
-      for i, slip in bin.slips.reversed() key i {
-        <Change hour={slip.hour} label={slip.mistake.label} units={slip.change}/>
-      }
-    </ul>
-  }
+  live rows = bin.slips.reversed()
+    .map(slip => ChangeRow { hour: slip.hour, what: slip.mistake.label, change: slip.change })
+
+  <section id="slips" class="stack">
+    <h3 class="real">"What the office never saw"</h3>
+    <LogTable
+      rows={@rows}
+      columns={change_columns}
+      label="Slips"
+      empty="Nobody has made a mistake with this bin."
+      has_toolbar={false}
+    />
+  </section>
 }
 
 view Ledger(bin: Bin) {
-  <h3>"Ledger"</h3>
-  <ul id="ledger">
-    for i, entry in bin.card.ledger.reversed() key i {
-      <Change hour={entry.hour} label={entry.movement.label} units={entry.change}/>
-    }
-  </ul>
-}
+  live rows = bin.card.ledger.reversed()
+    .map(entry => ChangeRow { hour: entry.hour, what: entry.movement.label, change: entry.change })
 
-view Change(hour: Int, label: Str, units: Int) {
-  <li>
-    <span class="muted">{calendar.date_and_time(hour)}</span>" {label} "<b>{words.signed(units)}</b>
-  </li>
+  <section id="ledger" class="stack">
+    <h3>"Ledger"</h3>
+    <LogTable rows={@rows} columns={change_columns} label="Ledger" empty="" has_toolbar={false}/>
+  </section>
 }

@@ -6,7 +6,7 @@ test "a bin's sheet draws its record, and keeps the shelf back until a peek" {
   tab = open_tab("/")
   tab.click(css("[data-bin=solder]"))
   expect tab.texts(css("dialog dd")) == ["15", "?", "0", "11"]
-  expect tab.texts(css("#ledger li"))[0] == "Fri wk 1, 09:00 Sale −2"
+  expect tab.texts(css("#ledger td"))[..3] == ["Fri wk 1, 09:00", "Sale", "−2"]
   record = tab.attribute(css("path.record"), "d") else ""
   expect record.starts_with("M0 -33H1V-31") and record.ends_with("H51V-15H120")
   expect tab.attribute(css("rect.silence"), "x") == "52"
@@ -17,14 +17,15 @@ test "a bin's sheet draws its record, and keeps the shelf back until a peek" {
   expect tab.texts(css("dialog dd")) == ["15", "0", "0", "11"]
   shelf = tab.attribute(css("path.shelf"), "d") else ""
   expect shelf.starts_with("M0 -18H1V-16") and shelf.ends_with("H51V0H120")
-  expect tab.texts(css("#slips li")) == ["Mon wk 1, 06:00 Miscounted at the last stocktake −15"]
+  expect tab.texts(css("#slips td"))
+    == ["Mon wk 1, 06:00", "Miscounted at the last stocktake", "−15"]
 }
 
 test "a count goes in the ledger and on the chart" {
   tab = open_tab("/")
   tab.click(css("[data-bin=solder]"))
   tab.click(css("dialog [aria-label^=Count]"))
-  expect tab.texts(css("#ledger li"))[0] == "Mon wk 3, 06:00 Count −15"
+  expect tab.texts(css("#ledger td"))[..3] == ["Mon wk 3, 06:00", "Count", "−15"]
   expect tab.attribute(css("path.count"), "d") == "M120 0h0.01"
   expect tab.texts(css("dialog button:disabled")) == ["Counted today"]
 }

@@ -1,0 +1,37 @@
+// Which of the manager's decisions lies behind a saved sale. The twin settles whether a sale was
+// saved, but several decisions may have helped, so this is a best guess at the main one.
+import ../calendar
+import ../office/card { Card }
+import ./call { Call }
+import ./season { Decision, Season }
+
+// Returns none if she has mended none of the bins that the twin was short of.
+pub fn decision_behind(season: Season, call: Call) -> Decision? {
+  call.twin.missing
+    .filter_map(fitting => remedy(season.branch.bin(fitting).card, call.hour))
+    .max_by(it => it.hour)
+}
+
+// A transfer has the credit until the supplier could have delivered. After that it goes to the
+// count that wrote off most, since that's what got the fitting reordered.
+fn remedy(card: Card, hour: Int) -> Decision? {
+  transfer = latest_transfer(card, hour) else return largest_write_off(card, hour)
+  supplier_hours = (card.fitting.lead_days + 1) * calendar.hours_a_day
+  if hour < transfer.hour + supplier_hours {
+    transfer
+  } else {
+    largest_write_off(card, hour) else transfer
+  }
+}
+
+fn latest_transfer(card: Card, hour: Int) -> Decision? {
+  order = try card.received.last_where(it => it.source == :van and it.due <= hour)
+  Decision { hour: order.placed, errand: :transfer, fitting: card.fitting }
+}
+
+fn largest_write_off(card: Card, hour: Int) -> Decision? {
+  count = try card.counts()
+    .filter(it => it.hour <= hour and it.correction < 0)
+    .min_by(it => it.correction)
+  Decision { hour: count.hour, errand: :count, fitting: card.fitting }
+}

@@ -1,0 +1,97 @@
+// The rows of the branch's books.
+import fields
+import ../calendar
+import ../floor/visit { Need }
+import ../catalogue { Fitting }
+import ../office/card { Card, Order, reorder_point }
+import ../season/call { Call }
+import ../season/credit
+import ../season/season { Season }
+
+pub data SavedRow { hour: Int, plumber: Text, list: Text, lacking: Text, thanks: Text, pence: Int }
+pub data LostRow { hour: Int, plumber: Text, essentials: Text, lacking: Text, pence: Int }
+pub data CountRow { hour: Int, fitting: Text, recorded: Int, found: Int, change: Int }
+
+pub data OrderRow {
+  hour: Int,
+  fitting: Text,
+  source: Text,
+  recorded: Int,
+  on_order: Int,
+  reorder_point: Int,
+  quantity: Text,
+  status: Text,
+}
+
+pub SavedRow is fields.Fields
+pub LostRow is fields.Fields
+pub CountRow is fields.Fields
+pub OrderRow is fields.Fields
+
+fn labels(fittings: [Fitting]) -> Text { fittings.map(it => it.label).join(", ") }
+
+fn listed(list: Map<Fitting, Need>) -> Text {
+  list.map((fitting, need) => "{need.quantity} × {fitting.label}").join(", ")
+}
+
+pub fn saved(season: Season) -> List<SavedRow> {
+  season.calls.filter(call => call.verdict() == :saved).map(call => {
+    visit = season.script.visits[call.hour]
+    SavedRow {
+      hour: call.hour,
+      plumber: "{visit.plumber} · {visit.job}",
+      list: listed(visit.list.filter((fitting, _) => not call.here.missing.has(fitting))),
+      lacking: labels(call.twin.missing),
+      thanks: thanks(season, call),
+      pence: call.here.pence,
+    }
+  })
+}
+
+fn thanks(season: Season, call: Call) -> Text {
+  decision = credit.decision_behind(season, call) else return "A knock-on effect"
+  "The {decision.errand.name} on {calendar.date(decision.hour)}"
+}
+
+pub fn lost(season: Season, shows_shelves: Bool) -> List<LostRow> {
+  season.calls.filter(call => not call.here.is_sold).map(call => {
+    visit = season.script.visits[call.hour]
+    LostRow {
+      hour: call.hour,
+      plumber: "{visit.plumber} · {visit.job}",
+      essentials: listed(visit.list.filter((_, need) => need.is_essential)),
+      lacking: if shows_shelves { labels(call.here.missing) } else { "Didn't say" },
+      pence: visit.list.map((fitting, need) => need.quantity * fitting.pence).sum(),
+    }
+  })
+}
+
+pub fn counts(season: Season) -> List<CountRow> {
+  season.branch.bins.flat_map(bin => bin.card.counts().map(count => CountRow {
+    hour: count.hour,
+    fitting: bin.card.fitting.label,
+    recorded: count.recorded,
+    found: count.found(),
+    change: count.correction,
+  }))
+}
+
+pub fn orders(season: Season) -> List<OrderRow> {
+  season.branch.bins.flat_map(bin => {
+    received = bin.card.received.map(order => order_row(bin.card, order, "Booked in"))
+    received + bin.card.awaited.map(order => order_row(bin.card, order, "Due"))
+  })
+}
+
+fn order_row(card: Card, order: Order, status: Str) -> OrderRow {
+  OrderRow {
+    hour: order.placed,
+    fitting: card.fitting.label,
+    source: order.source.label,
+    recorded: order.recorded,
+    on_order: order.on_order,
+    reorder_point: reorder_point(card.fitting),
+    quantity: "{order.cartons.with_noun("carton", "cartons")} of {card.fitting.carton}",
+    status: "{status} {calendar.date_and_time(order.due)}",
+  }
+}

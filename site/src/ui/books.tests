@@ -1,0 +1,61 @@
+import test_tabs { BrowserTab, css, open_tab, wait }
+import ./steps { rescue_the_solder }
+
+with test_tabs
+
+fn top_row(tab: BrowserTab) -> List<Text> { tab.texts(css("#books tbody tr:first-child td")) }
+
+test "each saved sale is listed whole, with what saved it" {
+  tab = rescue_the_solder()
+  expect tab.texts(css("#books td:last-child")) == ["£78.60", "£48.00", "£49.20"]
+  expect top_row(tab) == [
+    "Mon wk 3, 16:00",
+    "Marek · Burst pipe",
+    "8 × 15 mm coupler, 2 × Solder reel, 4 × 15 mm elbow, 1 × Flux paste, 1 × Stopcock",
+    "Solder reel",
+    "The transfer on Mon wk 3",
+    "£78.60",
+  ]
+}
+
+test "a lost sale names the missing fitting only for a peek" {
+  tab = rescue_the_solder()
+  tab.click("Lost sales")
+  expect top_row(tab) == [
+    "Mon wk 3, 10:00",
+    "Shona · Cloakroom",
+    "2 × Isolating valve, 4 × 32 mm bend",
+    "Didn't say",
+    "£43.10",
+  ]
+  tab.click("Peek at the real shelves")
+  expect top_row(tab)[3] == "Isolating valve"
+}
+
+test "a shortage that lasts through two reviews is in the order book once" {
+  tab = open_tab("/")
+  tab.click("Count Solder reel")
+  tab.click("Next morning")
+  tab.click("Next morning")
+  tab.click("Orders")
+  tab.type(css("#books input[type=search]"), "solder")
+  wait(1s)
+  expect tab.texts(css("#books td")) == [
+    "Tue wk 3, 06:00",
+    "Solder reel",
+    "Supplier",
+    "0",
+    "0",
+    "11",
+    "1 carton of 15",
+    "Due Thu wk 3, 06:00",
+  ]
+}
+
+test "the count log starts empty, and then has each correction" {
+  tab = open_tab("/")
+  tab.click("Count log")
+  expect tab.is_visible("No bin has been counted yet.")
+  tab.click("Count Bottle trap")
+  expect tab.texts(css("#books td")) == ["Mon wk 3, 06:00", "Bottle trap", "16", "17", "+1"]
+}
