@@ -1,8 +1,10 @@
+import widgets/dialog
 import widgets/toasts
 import widgets/tooltips
 import ./ui/bin_sheet { BinSheet }
 import ./ui/books { Books }
 import ./ui/counter { Counter }
+import ./ui/report { Report }
 import ./ui/rounds { Rounds }
 import ./ui/sales_chart { SalesChart }
 import ./ui/scoreboard { Scoreboard }
@@ -14,16 +16,22 @@ view Page() {
   <div>
     <TopBar/>
     <main>
-      <div class="workbench">
-        <Scoreboard/>
-        <Rounds/>
-        <Counter/>
+      if session.season.is_over() {
+        <Report/>
         <Wall/>
-      </div>
+      } else {
+        <div class="workbench">
+          <Scoreboard/>
+          <Rounds/>
+          <Counter/>
+          <Wall/>
+        </div>
+      }
       <SalesChart/>
       <Books/>
     </main>
     if session.overlay is some(:bin(fitting)) { <BinSheet fitting={fitting}/> }
+    <dialog.ConfirmDialog/>
     <tooltips.Tooltips/>
     <toasts.ToastList/>
   </div>

@@ -1,4 +1,5 @@
 // The season that's being played, and the clock that drives it.
+import widgets/dialog
 import widgets/toasts
 import ./words
 import ../calendar
@@ -50,6 +51,7 @@ fn pass_hour() {
   @season.advance()
   if @season.is_over() {
     @is_playing = false
+    @shows_shelves = true
   } else if calendar.is_morning(@season.now()) {
     begin_day()
   }
@@ -84,4 +86,25 @@ pub fn skip_to_morning() {
     pass_hour()
     if calendar.is_morning(@season.now()) { break }
   }
+}
+
+pub fn start_season(seed: Int) {
+  @season = Season.at_handover(seed)
+  @is_playing = false
+  @shows_shelves = false
+  @on_flag = :pause
+}
+
+pub action start_new_season() {
+  skip if running
+
+  @is_playing = false
+  is_wanted = @season.is_over()
+    or await dialog.confirm(
+      "Give up this season?",
+      detail: "A new one has different plumbers and different mistakes.",
+      accept: "Start afresh",
+      decline: "Keep this one",
+    )
+  if is_wanted { start_season(Random.below(1_000_000)) }
 }

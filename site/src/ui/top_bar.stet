@@ -54,5 +54,13 @@ view Controls() {
     >
       <Icon name={icons.skip_forward}/><span class="wide-only">"Next morning"</span>
     </button>
+    <button
+      class="ghost icon"
+      aria-label="New season"
+      data-tip="New season"
+      on.click={session.start_new_season()}
+    >
+      <Icon name={icons.rotate_ccw}/>
+    </button>
   </div>
 }
