@@ -1,4 +1,5 @@
 // The fittings that the branch stocks, in the order of their bins.
+import json { Json }
 
 // `lead_days` is how many trading days the supplier takes. The last two columns come from last
 // year's till: how many plumbers in a hundred bought the fitting, and how many units sold a week.
@@ -29,6 +30,8 @@ pub table Fitting | label: Str | pence: Int | carton: Int | lead_days: Int | per
   flux            | "Flux paste"      | 940  | 15  | 2 | 14 | 11
   cement          | "Solvent cement"  | 780  | 15  | 2 | 14 | 11
 }
+
+pub Fitting is Json
 
 pub const bins_an_aisle = 6
 

@@ -1,5 +1,6 @@
 // A season runs one script twice: in the manager's branch, and in a twin where nobody ever counts a
 // bin or sends for a transfer. That's how it can tell which sales she saved.
+import json { Json }
 import ../calendar
 import ../catalogue { Fitting }
 import ../floor/script { Script }
@@ -13,6 +14,9 @@ pub table Errand | most_a_day: Int | pence: Int {
 }
 
 pub data Decision { hour: Int, errand: Errand, fitting: Fitting }
+
+pub Errand is Json
+pub Decision is Json
 
 pub type Refusal = season_over | counted_today | van_on_the_road | none_left_today
 

@@ -1,9 +1,11 @@
 // The season that's being played, and the clock that drives it.
+import storage
 import widgets/dialog
 import widgets/toasts
 import ./words
 import ../calendar
 import ../catalogue { Fitting }
+import ../season/diary { Diary }
 import ../season/routine { Routine }
 import ../season/score { Score }
 import ../season/season { Errand, Season }
@@ -27,8 +29,11 @@ pub table OnFlag | label: Str {
 // What's open over the page.
 pub type Overlay = | bin(Fitting)
 
+live diary =
+  storage.slot("stock-watch", Diary { seed: first_seed }, on.outside_change: follow_other_tab())
+
 pub var overlay: Overlay? = none
-pub var season = Season.at_handover(first_seed)
+pub var season = restored(@diary.value)
 pub var is_playing = false
 pub var pace = Pace.slow
 pub var on_flag = OnFlag.pause
@@ -44,7 +49,16 @@ task run_clock {
   loop {
     await sleep(@pace.hour)
     pass_hour()
+    save()
   }
+}
+
+fn restored(saved: Diary) -> Season { saved.replay() else Season.at_handover(first_seed) }
+fn save() { @diary.set(Diary(@season)) }
+
+fn follow_other_tab() {
+  @season = restored(@diary.value)
+  @is_playing = false
 }
 
 fn pass_hour() {
@@ -69,10 +83,13 @@ fn begin_day() {
 pub fn set_on_flag(chosen: OnFlag) {
   @on_flag = chosen
   if chosen == :delegate { begin_day() }
+  save()
 }
 
 pub fn order(errand: Errand, fitting: Fitting) {
   @season.order(errand, fitting) catch reason { toasts.show(words.refusal(reason), kind: :warning) }
+
+  save()
 }
 
 pub fn play_or_pause() { @is_playing = not @is_playing and not @season.is_over() }
@@ -86,6 +103,8 @@ pub fn skip_to_morning() {
     pass_hour()
     if calendar.is_morning(@season.now()) { break }
   }
+
+  save()
 }
 
 pub fn start_season(seed: Int) {
@@ -93,6 +112,7 @@ pub fn start_season(seed: Int) {
   @is_playing = false
   @shows_shelves = false
   @on_flag = :pause
+  save()
 }
 
 pub action start_new_season() {

@@ -1,0 +1,26 @@
+// What's saved of a season. The stock itself isn't, since playing the decisions again brings it
+// back, and that way even a diary that was edited by hand can't break a rule.
+import json { Json }
+import ../calendar { handover, season_end }
+import ./season { Decision, Season }
+
+pub data Diary { seed: Int, now: Int = handover, decisions: List<Decision> = [] }
+pub Diary is Json
+
+pub fn Diary.new(season: Season) -> Diary {
+  Diary { seed: season.script.seed, now: season.now(), decisions: season.decisions }
+}
+
+// Returns none if no season could have been played this way.
+pub fn Diary.replay(self) -> Season? {
+  if not handover <= @now <= season_end { return none }
+  var season = Season.at_handover(@seed)
+  for decision in @decisions {
+    if not season.now() <= decision.hour <= @now { return none }
+    season.run_until(decision.hour)
+    season.order(decision.errand, decision.fitting) catch _ { return none }
+  }
+
+  season.run_until(@now)
+  season
+}

@@ -1,0 +1,26 @@
+import ../catalogue { Fitting }
+import ./season { Errand }
+
+type Pause = Int where 0 <= it <= 40
+
+test "a saved diary brings back the same season" (
+  seed: u16,
+  steps: List<(Errand, Fitting, Pause)>,
+) {
+  var season = Season.at_handover(seed)
+  for (errand, fitting, pause) in steps {
+    if season.refusal(errand, fitting) is none { season.order(errand, fitting) }
+    season.run_until(season.now() + pause)
+  }
+
+  expect json.decode<Diary>(json.encode(Diary(season))).replay() == season
+}
+
+test "an impossible diary is refused" {
+  count = Decision { hour: 125, errand: :count, fitting: :flux }
+  expect Diary { seed: 1, now: 130, decisions: [count] }.replay() is not none
+  expect Diary { seed: 1, now: 130, decisions: [count, count] }.replay() is none
+  expect Diary { seed: 1, now: 124, decisions: [count] }.replay() is none
+  expect Diary { seed: 1, now: 130, decisions: [Decision { ..count, hour: 3 }] }.replay() is none
+  expect Diary { seed: 1, now: each(-1, 119, 481) }.replay() is none
+}

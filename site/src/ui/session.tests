@@ -1,0 +1,54 @@
+import test_tabs { css, open_tab, wait }
+import ./steps { rescue_the_solder }
+
+with test_tabs
+
+test "a reload comes back to the same season" {
+  tab = rescue_the_solder()
+  tab.click("Count Isolating valve")
+  before = tab.screen()
+  tab.reload()
+  expect tab.screen() == before
+
+  tab.click("Play")
+  wait(1600ms)
+  tab.reload()
+  expect tab.texts(css("#clock")) == ["Tuesday 07:00 week 3 of 8"]
+
+  tab.click("New season")
+  tab.click("Start afresh")
+  tab.reload()
+  expect tab.texts(css("#clock")) == ["Monday 06:00 week 3 of 8"]
+}
+
+test "a save that makes no sense gives the first season" {
+  tab = open_tab("/")
+  first_records = tab.texts(css(".bin .recorded"))
+  tab.store(:local, "stock-watch", each("nonsense", `{"seed":9,"now":9999}`))
+  tab.reload()
+  expect tab.texts(css(".bin .recorded")) == first_records
+}
+
+test "two tabs share one season, and only one of them runs the clock" {
+  one = open_tab("/")
+  other = open_tab("/")
+  one.click("Count Solder reel")
+  other.click("Count Bottle trap")
+  one.click("Play")
+  wait(500ms)
+  other.click("Play")
+  wait(2600ms)
+  for tab in [one, other] {
+    expect tab.texts(css("#clock, #counts-left")) == ["Monday 08:00 week 3 of 8", "2 counts left"]
+  }
+
+  expect one.is_visible("Pause") and other.is_visible("Play")
+}
+
+test "the season goes on when it can't be saved" {
+  tab = open_tab("/")
+  tab.set_storage_full(true)
+  tab.click("Next morning")
+  tab.click("Next morning")
+  expect tab.texts(css("#clock")) == ["Wednesday 06:00 week 3 of 8"]
+}
