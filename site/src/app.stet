@@ -1,9 +1,12 @@
 import widgets/dialog
+import widgets/shortcuts
 import widgets/toasts
 import widgets/tooltips
 import ./ui/bin_sheet { BinSheet }
 import ./ui/books { Books }
 import ./ui/counter { Counter }
+import ./ui/guide { Guide }
+import ./ui/keys
 import ./ui/report { Report }
 import ./ui/rounds { Rounds }
 import ./ui/sales_chart { SalesChart }
@@ -13,7 +16,9 @@ import ./ui/top_bar { TopBar }
 import ./ui/wall { Wall }
 
 view Page() {
-  <div>
+  var listener = shortcuts.Listener()
+
+  <div on.keydown={if @listener.press(event, keys.commands) is some(id) { keys.run_shortcut(id) }}>
     <TopBar/>
     <main>
       if session.season.is_over() {
@@ -30,7 +35,11 @@ view Page() {
       <SalesChart/>
       <Books/>
     </main>
-    if session.overlay is some(:bin(fitting)) { <BinSheet fitting={fitting}/> }
+    match session.overlay {
+      some(:bin(fitting)) => <BinSheet fitting={fitting}/>
+      some(:guide) => <Guide/>
+      none => {}
+    }
     <dialog.ConfirmDialog/>
     <tooltips.Tooltips/>
     <toasts.ToastList/>

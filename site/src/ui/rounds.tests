@@ -56,6 +56,8 @@ test "a transfer is sent once, and is on the shelf two hours later" {
 test "play pauses on a flagged morning, unless it's told to keep going" {
   tab = open_tab("/")
   tab.click("Play")
+  wait(19s)
+  expect tab.has_text(css(".toast"), "Paused for 2 flagged bins")
   wait(1m)
   expect tab.texts(css("#clock")) == ["Tuesday 06:00 week 3 of 8"]
   tab.type("On a flagged morning", "Keep playing")

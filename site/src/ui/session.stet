@@ -2,13 +2,13 @@
 import storage
 import widgets/dialog
 import widgets/toasts
-import ./words
 import ../calendar
 import ../catalogue { Fitting }
 import ../season/diary { Diary }
 import ../season/routine { Routine }
 import ../season/score { Score }
 import ../season/season { Errand, Season }
+import ./words
 
 // Its first morning has two empty bins and a false alarm, which makes a good introduction.
 const first_seed = 4
@@ -27,7 +27,7 @@ pub table OnFlag | label: Str {
 }
 
 // What's open over the page.
-pub type Overlay = | bin(Fitting)
+pub type Overlay = bin(Fitting) | guide
 
 live diary =
   storage.slot("stock-watch", Diary { seed: first_seed }, on.outside_change: follow_other_tab())
@@ -73,10 +73,17 @@ fn pass_hour() {
 
 fn begin_day() {
   match @on_flag {
-    :pause => if @season.suggestions.any(it => it.concern.is_flagged) { @is_playing = false }
+    :pause => pause_for_flags()
     :carry_on => {}
     :delegate => Routine.deputy.do_rounds(edit @season)
   }
+}
+
+fn pause_for_flags() {
+  flagged = @season.suggestions.count(it => it.concern.is_flagged)
+  if flagged == 0 or not @is_playing { return }
+  @is_playing = false
+  toasts.show("Paused for {flagged.with_noun("flagged bin", "flagged bins")} on today's list.")
 }
 
 // The deputy starts at once, on what's left of today's list.

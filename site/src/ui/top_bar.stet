@@ -62,5 +62,13 @@ view Controls() {
     >
       <Icon name={icons.rotate_ccw}/>
     </button>
+    <button
+      class="ghost icon"
+      aria-label="How it works"
+      data-tip="How it works"
+      on.click={session.open(:guide)}
+    >
+      <Icon name={icons.info}/>
+    </button>
   </div>
 }

@@ -1,0 +1,39 @@
+import widgets/dialog
+import widgets/shortcuts
+import ../office/card { van_hours }
+import ../office/watch
+import ../season/score { margin_percent }
+import ../season/season { Errand }
+import ./keys
+import ./session
+import ./words
+
+pub view Guide() {
+  <dialog.Dialog class="guide" aria-label="How the branch works" on.close={session.close_overlay()}>
+    <div class="stack">
+      <h2 tabindex="-1" autofocus>"How the branch works"</h2>
+      <p>
+        <b>"Records drift. "</b>
+        "Pickers reach into the wrong bin, and cartons are booked in that never came. Reordering goes by the record, so an empty bin with a healthy record stays empty."
+      </p>
+      <p>
+        <b>"Silence gives it away. "</b>
+        "A bin is flagged when it has stock on record but has missed {watch.suspicious_from / 100} of its usual sales. Some flags are bad luck, and some bins are silent because a fitting that's bought with them has run out."
+      </p>
+      <p>
+        <b>"A count mends the record. "</b>
+        "It costs {words.fee(Errand.count.pence)}, and you have {Errand.count.most_a_day} a day. Each morning, whole cartons are ordered for any shortage that isn't already on order."
+      </p>
+      <p>
+        <b>"A transfer bridges the wait. "</b>
+        "For {words.fee(Errand.transfer.pence)}, a van brings one carton in {van_hours} trading hours. You have {Errand.transfer.most_a_day} a day."
+      </p>
+      <p>
+        <b>"A twin keeps score. "</b>
+        "It meets the same plumbers and the same mistakes, and never counts. Your profit is {margin_percent}% of what you take beyond it, less what you spend."
+      </p>
+      <shortcuts.Sheet commands={keys.commands} class="wide-only"/>
+      <button class="primary" on.click={session.close_overlay()}>"Back to the counter"</button>
+    </div>
+  </dialog.Dialog>
+}

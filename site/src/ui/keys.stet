@@ -1,0 +1,20 @@
+import widgets/shortcuts { Command }
+import ./session
+
+pub type Shortcut = play | skip | peek | help
+
+pub const commands: List<Command<Shortcut>> = [
+  Command { id: :play, label: "Play or pause", keys: "p" },
+  Command { id: :skip, label: "Skip to the next morning", keys: "n" },
+  Command { id: :peek, label: "Show or hide the real shelves", keys: "r" },
+  Command { id: :help, label: "Open this guide", keys: "?" },
+]
+
+pub fn run_shortcut(shortcut: Shortcut) {
+  match shortcut {
+    :play => session.play_or_pause()
+    :skip => session.skip_to_morning()
+    :peek => session.show_shelves(not session.shows_shelves)
+    :help => session.open(:guide)
+  }
+}
