@@ -40,5 +40,4 @@ main { display: grid; grid-template-columns: minmax(0, 1fr); gap: 0.9rem; paddin
 
 @media (width >= 72rem) {
   .workbench { grid-template-columns: 24rem minmax(0, 1fr); }
-  .rounds { grid-area: 2 / 1; }
 }

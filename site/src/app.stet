@@ -27,8 +27,8 @@ view Page() {
       } else {
         <div class="workbench">
           <Scoreboard/>
-          <Rounds/>
           <Counter/>
+          <Rounds/>
           <Wall/>
         </div>
       }

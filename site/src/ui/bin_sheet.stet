@@ -91,7 +91,7 @@ view Slips(bin: Bin) {
       columns={change_columns}
       label="Slips"
       empty="Nobody has made a mistake with this bin."
-      has_toolbar={false}
+      is_compact={true}
     />
   </section>
 }
@@ -102,6 +102,6 @@ view Ledger(bin: Bin) {
 
   <section id="ledger" class="stack">
     <h3>"Ledger"</h3>
-    <LogTable rows={@rows} columns={change_columns} label="Ledger" empty="" has_toolbar={false}/>
+    <LogTable rows={@rows} columns={change_columns} label="Ledger" empty="" is_compact={true}/>
   </section>
 }

@@ -1,4 +1,4 @@
-svg { display: block; flex: 1 0 auto; width: 100%; }
+svg { display: block; flex: 1 0 auto; width: 100%; min-height: 6.7rem; }
 text { font-size: 11px; font-weight: 700; text-anchor: middle; fill: #fff; }
 
 .sky { fill: light-dark(#cfe5f3, #22344a); }

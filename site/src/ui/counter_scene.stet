@@ -26,7 +26,7 @@ fn is_in_yard(source: Source) -> Bool {
 pub view CounterScene() {
   <svg
     viewBox="0 0 600 160"
-    preserveAspectRatio="xMidYMax slice"
+    preserveAspectRatio="xMinYMax slice"
     style.--stride="{session.pace.hour.ms() * 3 / 4}ms"
     role="img"
     aria-label="Plumbers queue at the trade counter"

@@ -20,12 +20,13 @@ fn number_in<T: fields.Fields>(row: T, field: Str) -> Int {
 // No two rows of a log say just the same.
 fn row_id<T: fields.Fields>(row: T) -> Text { fields.values(row).map(it => it.text).join("|") }
 
+// A compact table has no toolbar, and keeps its columns on a phone.
 pub view LogTable<T: fields.Fields + Owned + Copy>(
   rows: List<T>,
   columns: [Column],
   label: Str,
   empty: Str,
-  has_toolbar: Bool = true,
+  is_compact: Bool = false,
 ) {
   var query = Query { page_size: rows_a_page }
   live table = data_table.table(
@@ -37,8 +38,8 @@ pub view LogTable<T: fields.Fields + Owned + Copy>(
     on.query: @query = value,
   )
 
-  if has_toolbar and not rows.is_empty() { <data_table.Toolbar table={@table}/> }
-  <data_table.Table table={@table} label={label} empty={empty}>
+  if not is_compact and not rows.is_empty() { <data_table.Toolbar table={@table}/> }
+  <data_table.Table table={@table} label={label} empty={empty} cards={not is_compact}>
     view cell(row, field) {
       match field {
         "hour" => "{calendar.date_and_time(number_in(row, field))}"

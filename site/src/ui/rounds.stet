@@ -8,10 +8,17 @@ import ./fitting_picture { FittingPicture }
 import ./session { OnFlag }
 import ./words
 
-// A bin stays here while its van is on the road, so that no other slides under the pointer.
-live running_out = session.season.branch.bins
-  .filter(bin => bin.card.awaits_van() or watch.needs_transfer(bin.card, session.now))
-  .map(bin => bin.card.fitting)
+// The offer stays while its van is on the road, so that no other slides under the pointer.
+fn offers_transfer(fitting: Fitting) -> Bool {
+  bin = session.season.branch.bin(fitting)
+  bin.card.awaits_van() or watch.needs_transfer(bin.card, session.now)
+}
+
+// A suggested bin has its offer in its own row.
+live running_out = Fitting.all.filter(
+  fitting => offers_transfer(fitting)
+    and not session.season.suggestions.any(it => it.fitting == fitting)
+)
 
 pub view Rounds() {
   <section class="panel rounds" aria-label="Today's rounds" tabindex="-1">
@@ -32,7 +39,7 @@ pub view Rounds() {
     </header>
     if @running_out.is_empty() {
       <p class="note">
-        "Nothing, if the records are right. A van can fetch a carton in {van_hours} hours."
+        "No other bin, if the records are right. A van can fetch a carton in {van_hours} hours."
       </p>
     } else {
       <ul id="running-out">
@@ -68,19 +75,21 @@ view Suggestion(reading: Reading) {
       } else {
         <ErrandButton errand={:count} fitting={reading.fitting}/>
       }
+      if offers_transfer(reading.fitting) { <TransferOffer fitting={reading.fitting}/> }
     </div>
   </li>
 }
 
 view Shortage(fitting: Fitting) {
-  live card = session.season.branch.bin(fitting).card
-
   <li>
     <FittingPicture fitting={fitting} class="thumbnail"/>
-    <div>
-      <h3>{fitting.label}</h3>
-      <p class="note">"{@card.recorded} on record. {words.coming(@card)}"</p>
-      <ErrandButton errand={:transfer} fitting={fitting}/>
-    </div>
+    <div><h3>{fitting.label}</h3><TransferOffer fitting={fitting}/></div>
   </li>
+}
+
+view TransferOffer(fitting: Fitting) {
+  live card = session.season.branch.bin(fitting).card
+
+  <p class="note shortage">"{@card.recorded} on record. {words.coming(@card)}"</p>
+  <ErrandButton errand={:transfer} fitting={fitting}/>
 }

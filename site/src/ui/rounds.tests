@@ -34,9 +34,9 @@ test "a count corrects the record, once, and an empty bin is then offered a tran
     == ["Bin empty. Record corrected by −15.", "Found 17. Record corrected by +1."]
   expect tab.texts(css("[data-bin=solder] .recorded")) == ["0"]
   expect tab.texts(css("#counts-left")) == ["2 counts left"]
-  expect tab.texts(css("#running-out .note")) == ["0 on record. It will be reordered next morning."]
+  expect tab.texts(css(".shortage")) == ["0 on record. It will be reordered next morning."]
   tab.click("Next morning")
-  expect tab.texts(css("#running-out .note")) == ["0 on record. 15 on order, due Thursday 06:00."]
+  expect tab.texts(css(".shortage")) == ["0 on record. 15 on order, due Thursday 06:00."]
   expect tab.texts(css("#counts-left")) == ["4 counts left"]
 }
 
@@ -50,7 +50,7 @@ test "a transfer is sent once, and is on the shelf two hours later" {
   tab.click("Play")
   wait(3100ms)
   expect tab.texts(css("[data-bin=solder] .recorded")) == ["15"]
-  expect tab.count(css("#running-out li")) == 0
+  expect tab.count(css(".shortage")) == 0
 }
 
 test "play pauses on a flagged morning, unless it's told to keep going" {

@@ -14,6 +14,7 @@ header p { flex: 1 1 14rem; margin: 0; font-size: 0.82rem; color: #aebccb; }
 
 .bin {
   --plastic: #2f6297;
+  container-type: inline-size;
   position: relative;
   display: block;
   padding: 0;
@@ -42,12 +43,14 @@ header p { flex: 1 1 14rem; margin: 0; font-size: 0.82rem; color: #aebccb; }
   background: #fbf8f1;
   line-height: 1.2;
 }
-.name { flex: 1 0 100%; font-size: 0.78rem; font-weight: 600; text-align: start; white-space: nowrap; }
+.name { flex: 1 0 100%; font-size: min(0.78rem, 10.4cqi); font-weight: 600; text-align: start; white-space: normal; }
 .code { font-size: 0.7rem; color: #5d6876; }
 .recorded { font-size: 1.05rem; font-variant-numeric: tabular-nums; }
 .real { padding: 0 0.25rem; border-radius: 3px; font-size: 0.7rem; color: #5d6876; }
 .real.adrift { color: #5b2ea6; background: #e9defa; font-weight: 600; }
 .real.bare { color: #fff; background: #c23a32; }
+
+@container (width < 7.6rem) { .code:has(+ .real) { display: none; } }
 
 .tags { position: absolute; inset: -0.25rem -0.15rem auto; z-index: 1; display: flex; }
 .tag { display: flex; align-items: center; gap: 0.2rem; padding: 0 0.4rem; border-radius: 4px; font-size: 0.68rem; font-weight: 700; line-height: 1.6; white-space: nowrap; }
@@ -65,5 +68,4 @@ header p { flex: 1 1 14rem; margin: 0; font-size: 0.82rem; color: #aebccb; }
   .wall { padding-inline: 0.5rem; }
   .aisle { grid-template-columns: repeat(3, minmax(0, 1fr)); }
   .front { padding-inline: 0.2rem; }
-  .name { font-size: 0.72rem; }
 }
