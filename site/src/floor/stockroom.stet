@@ -89,6 +89,12 @@ pub fn Stockroom.send_van(edit self, hour: Int, fitting: Fitting) {
 }
 
 pub fn Stockroom.reorder(edit self, hour: Int) {
+  // No shortage is overlooked, and a bin whose shortage is already on order is left alone.
+  claim every i in 0..@bins.size { not @bins[i].card.is_short() }
+  claim every i in 0..@bins.size {
+    if not (old @bins)[i].card.is_short() { identical(@bins[i], (old @bins)[i]) }
+  }
+
   for edit bin in @bins { bin.reorder(hour) }
 }
 

@@ -57,7 +57,12 @@ pub fn reorder_point(fitting: Fitting) -> Int {
   (fitting.weekly_units * (fitting.lead_days + safety_days)).ceil_div(calendar.days_a_week)
 }
 
-pub fn Card.on_order(self) -> Int { @awaited.sum(order => order.cartons) * @fitting.carton }
+pub fn Card.on_order(self) -> Int {
+  claim result % @fitting.carton == 0
+  claim (result == 0) == @awaited.is_empty()
+
+  @awaited.sum(order => order.cartons) * @fitting.carton
+}
 
 // The stock that the office can count on: what's recorded, and what's on its way.
 pub fn Card.position(self) -> Int { @recorded + @on_order() }

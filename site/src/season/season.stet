@@ -52,6 +52,9 @@ pub fn Season.is_over(self) -> Bool { @now() >= @script.visits.size }
 
 // Serves this hour's plumber, and gets ready for the next.
 pub fn Season.advance(edit self) {
+  // The day's list only ever comes from the watch.
+  claim @suggestions == old @suggestions or @suggestions == @branch.suggestions(@now())
+
   hour = @now()
   visit = @script.visits.get(hour) else return
   @calls.push(Call { hour, here: @branch.serve(hour, visit), twin: @twin.serve(hour, visit) })
