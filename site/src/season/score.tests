@@ -1,3 +1,6 @@
+import ../catalogue { Fitting }
+import ../floor/script { Script }
+import ../floor/visit { Need, Visit }
 import ./fixtures { without_flux }
 
 test "profit is the margin on the extra takings, less the errands" {
@@ -19,4 +22,25 @@ test "a manager who does nothing gets just what the twin does" {
   expect season.branch == season.twin
   score = Score(season, 0)
   expect (score.saved, score.knock_on, score.profit()) == (0, 0, 0)
+}
+
+test "a saved sale that leaves too little for a later one is charged with that loss" {
+  fixture = without_flux()
+  solder_only = Visit {
+    plumber: "Bo",
+    job: "Test",
+    list: Map.of([Fitting.solder], it => (it, Need { quantity: 500 })),
+  }
+
+  var season = Season(Script {
+    seed: 0,
+    opening: fixture.branch,
+    visits: fixture.script.visits[..3] + [solder_only],
+  })
+
+  season.order(:transfer, :flux)
+  season.run_until(4)
+  score = Score(season, 0)
+  expect (score.saved, score.knock_on, score.knock_on_pence) == (1, 1, 500 * 2150)
+  expect (score.extra_takings, score.extras_pence()) == (3090 - 500 * 2150, 0)
 }

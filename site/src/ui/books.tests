@@ -59,3 +59,16 @@ test "the count log starts empty, and then has each correction" {
   tab.click("Count Bottle trap")
   expect tab.texts(css("#books td")) == ["Mon wk 3, 06:00", "Bottle trap", "16", "17", "+1"]
 }
+
+test "a transfer's line shows what the supplier was already bringing" {
+  tab = open_tab("/")
+  tab.click("Count Solder reel")
+  tab.click("Next morning")
+  expect tab.texts(css("#running-out h3")) == ["Solder reel"]
+  tab.click("Transfer Solder reel")
+  tab.click("Orders")
+  tab.type(css("#books input[type=search]"), "urgent")
+  wait(1s)
+  expect top_row(tab)[2..]
+    == ["Urgent transfer", "0", "15", "11", "1 carton of 15", "Due Tue wk 3, 08:00"]
+}

@@ -25,6 +25,10 @@ test "a manager who leaves it all to the deputy ties with the deputy, and her ac
   expect sums[4] == -(14 * 400 + 7 * 1500)
   profit = words.money(sums[5])
   expect tab.texts(css("#report .name"))[..2] == ["You {profit}", "The deputy {profit}"]
+
+  // The rota's £2,213.92 is 92% of the deputy's £2,391.12.
+  expect tab.texts(css("#report .name span")) == ["£2,391.12", "£2,391.12", "£2,213.92"]
+  expect (tab.attribute(css("#report li:last-child .bar"), "style") else "").contains("92%")
 }
 
 test "a manager who does nothing comes last, sees the empty bins, and can try again" {

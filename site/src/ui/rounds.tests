@@ -72,3 +72,14 @@ test "the deputy finishes today's list without repeating the manager's work" {
   tab.type("On a flagged morning", "Let my deputy act")
   expect tab.texts(css("#counts-left, #transfers-left")) == ["1 count left", "0 transfers left"]
 }
+
+test "a suggestion says so once its bin sells again" {
+  tab = open_tab("/")
+  tab.click("Play")
+
+  // The sixth plumber buys a bottle trap.
+  wait(7600ms)
+  expect tab.count(css("#suggestions b")) == 0
+  wait(1500ms)
+  expect tab.texts(css("#suggestions li:nth-child(3) b")) == ["It has sold since this morning."]
+}

@@ -12,3 +12,10 @@ test "the wall shows the records, and the real shelves only for a peek" with tes
   expect tab.texts(css(".bin .real")) == bins.map(bin => "{bin.shelf} real")
   expect tab.count(css(".bare")) == 2 and tab.count(css(".phantom")) > 0
 }
+
+test "a silent bin is flagged until it's counted" with test_tabs {
+  tab = open_tab("/")
+  expect tab.texts(css(".flagged .name")) == ["Isolating valve", "Bottle trap", "Solder reel"]
+  tab.click("Count Bottle trap")
+  expect tab.texts(css(".flagged .name")) == ["Isolating valve", "Solder reel"]
+}
