@@ -66,7 +66,20 @@ pub fn Bin.count(edit self, hour: Int) -> Int {
   @card.count(hour, @shelf)
 }
 
-pub fn Bin.reorder(edit self, hour: Int) { @card.reorder(hour) }
+// Placing an order moves no stock, on the shelf or on paper.
+pub spec fn Bin.has_same_stock(self, before: Bin) -> Bool {
+  @shelf == before.shelf
+    and @slips == before.slips
+    and @card.ledger == before.card.ledger
+    and @card.received == before.card.received
+}
+
+pub fn Bin.reorder(edit self, hour: Int) {
+  claim @card.is_reviewed(old @card.awaited, hour) and @has_same_stock(old self)
+
+  @card.reorder(hour)
+}
+
 pub fn Bin.send_van(edit self, hour: Int) { @card.send_van(hour) }
 
 // Puts away whatever is due. `short` says which of the supplier's deliveries lack a carton,

@@ -95,6 +95,10 @@ pub fn Stockroom.reorder(edit self, hour: Int) {
     if not (old @bins)[i].card.is_short() { identical(@bins[i], (old @bins)[i]) }
   }
 
+  // A bin that's short gets one order, of the fewest cartons, and no van.
+  claim every i, before in old @bins { @bins[i].card.is_reviewed(before.card.awaited, hour) }
+  claim every i, before in old @bins { @bins[i].has_same_stock(before) }
+
   for edit bin in @bins { bin.reorder(hour) }
 }
 

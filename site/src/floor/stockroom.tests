@@ -58,3 +58,14 @@ test "a slip can't take stock that isn't there, or that the same list needs" {
   expect record_and_shelf(room, :tee_15) == (8, 8)
   expect record_and_shelf(room, :tee_22) == (8, 0)
 }
+
+// Flux comes in cartons of 15, and is reordered below 11.
+test "a record below zero gets one order from the supplier, and no van" {
+  var room = Stockroom(_ => Stocktake { recorded: 1, real: 10 })
+  _ = room.serve(0, wanting([(:flux, Need { quantity: 6 })]))
+  expect record_and_shelf(room, :flux) == (-5, 4)
+  room.reorder(12)
+  room.reorder(24)
+  expect room.bin(:flux).card.awaited.map(it => (it.source.label, Int(it.cartons), it.due))
+    == [("Supplier", 2, 36)]
+}

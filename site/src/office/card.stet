@@ -48,16 +48,33 @@ pub type Card {
 }
   // The record never changes without a line in the ledger.
   claim @recorded == @ledger.sum(entry => entry.change)
+  // A bin never has two vans on the road.
+  claim @awaited.count(order => order.source == :van) <= 1
 
 pub fn Card.new(fitting: Fitting, recorded: Int) -> Card {
   Card { fitting, recorded, ledger: [Entry { hour: 0, movement: :opening, change: recorded }] }
 }
 
 pub fn reorder_point(fitting: Fitting) -> Int {
+  // A record of zero is always a shortage, and at the usual rate of sale the stock outlasts the
+  // wait.
+  claim result > 0
+    and result * calendar.days_a_week > fitting.weekly_units * (fitting.lead_days + 1)
+
   (fitting.weekly_units * (fitting.lead_days + safety_days)).ceil_div(calendar.days_a_week)
 }
 
+spec fn units_in(orders: [Order], fitting: Fitting) -> Int {
+  orders.sum(order => order.cartons) * fitting.carton
+}
+
+// How far the record and these orders fall short of the reorder point.
+spec fn Card.shortage(self, orders: [Order]) -> Int {
+  reorder_point(@fitting) - @recorded - units_in(orders, @fitting)
+}
+
 pub fn Card.on_order(self) -> Int {
+  claim result == units_in(@awaited, @fitting)
   claim result % @fitting.carton == 0
   claim (result == 0) == @awaited.is_empty()
 
@@ -77,6 +94,9 @@ fn Card.post(edit self, hour: Int, movement: Movement, change: Int) {
 }
 
 fn Card.place(edit self, source: Source, cartons: Cartons, placed: Int, due: Int) {
+  // Every order is placed here, so no code can order what's already on its way.
+  proved require if source == :supplier { @shortage(@awaited) > 0 } else { not @awaits_van() }
+
   order = Order { source, cartons, placed, due, recorded: @recorded, on_order: @on_order() }
   @awaited.push(order)
 }
@@ -108,8 +128,24 @@ pub fn Card.counts(self) -> List<Count> {
   counts
 }
 
+// Whether a review at this hour added just what it should to the `earlier` orders. That's nothing
+// unless there was a shortage, and then one order to the supplier, of the fewest cartons that cover
+// it. Every caller up to the season claims this, so that none of them can add an order of its own.
+pub spec fn Card.is_reviewed(self, earlier: [Order], hour: Int) -> Bool {
+  shortage = @shortage(earlier)
+  if shortage <= 0 { return @awaited == earlier }
+  order = @awaited.last() else return false
+  @awaited == earlier + [order]
+    and order.source == :supplier
+    and shortage <= order.cartons * @fitting.carton < shortage + @fitting.carton
+    and order.placed == hour
+    and order.due == hour + @fitting.lead_days * calendar.hours_a_day
+}
+
 // A review leaves no shortage, and does nothing without one, so none can be ordered twice.
 pub fn Card.reorder(edit self, hour: Int) {
+  claim @is_reviewed(old @awaited, hour)
+
   // Nothing is ordered if the record and what's already on order reach the reorder point.
   claim if old @recorded + old @on_order() >= reorder_point(@fitting) { identical(self, old self) }
 
@@ -120,7 +156,7 @@ pub fn Card.reorder(edit self, hour: Int) {
       and @position() - @fitting.carton < reorder_point(@fitting)
   }
 
-  claim @ledger == old @ledger and @fitting == old @fitting
+  claim @ledger == old @ledger and @fitting == old @fitting and @received == old @received
 
   if not @is_short() { return }
   cartons = (reorder_point(@fitting) - @position()).ceil_div(@fitting.carton)
