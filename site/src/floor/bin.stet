@@ -56,8 +56,27 @@ pub fn Bin.sell(edit self, hour: Int, quantity: Int) {
   @shelf -= quantity
 }
 
+// Whether the bin was counted at this hour, and nothing else was done to it. Its record is then what
+// the shelf held, by one new line in the ledger.
+pub spec fn Bin.is_counted(self, before: Bin, hour: Int) -> Bool {
+  line = @card.ledger.last() else return false
+  @card.recorded == before.shelf
+    and @card.ledger == before.card.ledger + [line]
+    and line.hour == hour
+    and line.movement == :count
+    and line.change == before.shelf - before.card.recorded
+    and @shelf == before.shelf
+    and @slips == before.slips
+    and @has_same_orders(before)
+}
+
+pub spec fn Bin.has_same_orders(self, before: Bin) -> Bool {
+  @card.awaited == before.card.awaited and @card.received == before.card.received
+}
+
 // Returns the correction that was logged.
 pub fn Bin.count(edit self, hour: Int) -> Int {
+  claim @is_counted(old self, hour)
   claim @shelf == old @shelf and @card.recorded == @shelf
   claim result == @shelf - old @card.recorded
   claim @card.ledger == old @card.ledger + [Entry { hour, movement: :count, change: result }]

@@ -76,7 +76,12 @@ fn Stockroom.mispick(edit self, hour: Int, fitting: Fitting, need: Need) {
   }
 }
 
+pub spec fn Stockroom.differs_only_in(self, fitting: Fitting, before: Stockroom) -> Bool {
+  every i, bin in before.bins { i == Int(fitting) or identical(@bins[i], bin) }
+}
+
 pub fn Stockroom.count(edit self, hour: Int, fitting: Fitting) -> Int {
+  claim @bin(fitting).is_counted(old @bin(fitting), hour) and @differs_only_in(fitting, old self)
   claim @bin(fitting).card.recorded == @bin(fitting).shelf
   claim result == @bin(fitting).shelf - old @bin(fitting).card.recorded
   claim every i in 0..@bins.size { @bins[i].shelf == (old @bins)[i].shelf }
@@ -85,6 +90,10 @@ pub fn Stockroom.count(edit self, hour: Int, fitting: Fitting) -> Int {
 }
 
 pub fn Stockroom.send_van(edit self, hour: Int, fitting: Fitting) {
+  spec before = old @bin(fitting)
+  claim before.card.awaits_van() or @bin(fitting).card.has_new_van(before.card.awaited, hour)
+  claim @bin(fitting).has_same_stock(before) and @differs_only_in(fitting, old self)
+
   @bins[Int(fitting)].send_van(hour)
 }
 

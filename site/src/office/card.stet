@@ -163,13 +163,23 @@ pub fn Card.reorder(edit self, hour: Int) {
   @place(:supplier, cartons, hour, hour + @fitting.lead_days * calendar.hours_a_day)
 }
 
+// Whether one van, with one carton, was added at this hour to the `earlier` orders.
+pub spec fn Card.has_new_van(self, earlier: [Order], hour: Int) -> Bool {
+  order = @awaited.last() else return false
+  @awaited == earlier + [order]
+    and order.source == :van
+    and order.cartons == 1
+    and order.placed == hour
+    and order.due == hour + van_hours
+}
+
 // Sends for one carton from another branch, unless one is already on the road.
 pub fn Card.send_van(edit self, hour: Int) {
   claim @awaits_van()
   claim if old @awaits_van() {
     identical(self, old self)
   } else {
-    @on_order() == old @on_order() + @fitting.carton
+    @on_order() == old @on_order() + @fitting.carton and @has_new_van(old @awaited, hour)
   }
 
   if not @awaits_van() { @place(:van, 1, hour, hour + van_hours) }

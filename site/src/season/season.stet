@@ -101,8 +101,18 @@ pub fn Season.order(edit self, errand: Errand, fitting: Fitting) {
     @decisions == old @decisions + [Decision { hour: @now(), errand, fitting }]
   }
 
-  // Nothing that the manager does reaches the twin.
-  claim identical(@twin, old @twin)
+  // The errand that she pays for is really run, on that bin alone.
+  spec before = old @branch.bin(fitting)
+  claim if succeeds and errand == :count { @branch.bin(fitting).is_counted(before, @now()) }
+  claim if succeeds and errand == :transfer {
+    @branch.bin(fitting).card.has_new_van(before.card.awaited, @now())
+      and @branch.bin(fitting).has_same_stock(before)
+  }
+
+  claim @branch.differs_only_in(fitting, old @branch)
+
+  // Nothing that the manager does reaches the twin, the clock or the day's list.
+  claim identical(self, Season { ..old self, branch: @branch, decisions: @decisions })
 
   if @refusal(errand, fitting) is some(reason) { fail reason }
   hour = @now()

@@ -1,5 +1,6 @@
+import ../floor/stockroom { Stocktake }
 import ../office/card { reorder_point }
-import ./fixtures { without_flux }
+import ./fixtures { with_flux, without_flux }
 
 test "left alone, a secretly empty bin is never reordered, and every sale is lost" {
   var season = without_flux()
@@ -14,6 +15,18 @@ test "a count brings an order next morning, and its carton of 15 saves 15 whole 
   season.run_until(60)
   saved = season.calls.filter(call => call.verdict() == :saved)
   expect (saved.size, saved[0].hour, saved[0].here.pence) == (15, 36, 3090)
+}
+
+test "a count mends a record below zero, and the next review goes by what it found" {
+  (real, correction, on_order) = each((4, 3, 15), (40, 39, 0))
+  var season = with_flux(Stocktake { recorded: 1, real })
+  season.run_until(4)
+  expect season.branch.bin(:flux).card.recorded == -3
+  season.order(:count, :flux)
+  expect season.branch.bin(:flux).card.counts().map(it => (it.hour, it.correction))
+    == [(4, correction)]
+  season.run_until(12)
+  expect season.branch.bin(:flux).card.on_order() == on_order
 }
 
 test "a transfer comes in two hours, and the shortage that it covers isn't ordered again" {
