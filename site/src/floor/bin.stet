@@ -56,8 +56,8 @@ pub fn Bin.sell(edit self, hour: Int, quantity: Int) {
   @shelf -= quantity
 }
 
-// Whether the bin was counted at this hour, and nothing else was done to it. Its record is then what
-// the shelf held, by one new line in the ledger.
+// Whether the bin was counted at this hour, and nothing else was done to it. Its record is then
+// what the shelf held, by one new line in the ledger.
 pub spec fn Bin.is_counted(self, before: Bin, hour: Int) -> Bool {
   line = @card.ledger.last() else return false
   @card.recorded == before.shelf
@@ -67,11 +67,7 @@ pub spec fn Bin.is_counted(self, before: Bin, hour: Int) -> Bool {
     and line.change == before.shelf - before.card.recorded
     and @shelf == before.shelf
     and @slips == before.slips
-    and @has_same_orders(before)
-}
-
-pub spec fn Bin.has_same_orders(self, before: Bin) -> Bool {
-  @card.awaited == before.card.awaited and @card.received == before.card.received
+    and @card.has_same_orders(before.card)
 }
 
 // Returns the correction that was logged.

@@ -22,8 +22,18 @@ pub fn Stockroom.new(stocktake: fn(Fitting) -> Stocktake) -> Stockroom {
 
 pub fn Stockroom.bin(self, fitting: Fitting) -> read Bin { @bins[Int(fitting)] }
 
+pub spec fn Stockroom.has_same_cards(self, other: Stockroom) -> Bool {
+  every i in 0..@bins.size { identical(@bins[i].card, other.bins[i].card) }
+}
+
 fn Stockroom.lacks(self, fitting: Fitting, need: Need) -> Bool {
   @bin(fitting).shelf < need.quantity
+}
+
+// How many of a fitting a buyer gets: all that were asked for, or none.
+spec fn Stockroom.supply(self, visit: Visit, fitting: Fitting) -> Int {
+  need = visit.list.get(fitting) else return 0
+  if @bin(fitting).shelf >= need.quantity { need.quantity } else { 0 }
 }
 
 pub fn Stockroom.serve(edit self, hour: Int, visit: Visit) -> Outcome {
@@ -35,12 +45,27 @@ pub fn Stockroom.serve(edit self, hour: Int, visit: Visit) -> Outcome {
   // One who walks away takes nothing, and leaves no trace in the records.
   claim if not result.is_sold { result.pence == 0 and identical(self, old self) }
 
+  // The records learn what was sold and nothing else, so they hear of no slip and no empty shelf.
+  claim if result.is_sold {
+    every i, before in old @bins {
+      @bins[i].card.has_sold(before.card, hour, (old self).supply(visit, Fitting.all[i]))
+    }
+  }
+
+  // A buyer pays for just what was supplied.
+  claim if result.is_sold {
+    result.pence == visit.list.keys().sum(it => (old self).supply(visit, it) * it.pence)
+  }
+
   missing = @missing_essentials(visit)
   if not missing.is_empty() { return Outcome { is_sold: false, pence: 0, missing } }
 
   // Slips come after the whole list is picked, so that one can't take a later line's stock.
   outcome = @ring_up(hour, visit)
+  spec rung_up = self
   for fitting, need in visit.list {
+    invariant @has_same_cards(rung_up)
+
     if not outcome.missing.has(fitting) { @mispick(hour, fitting, need) }
   }
 
@@ -52,8 +77,25 @@ fn Stockroom.missing_essentials(self, visit: Visit) -> List<Fitting> {
 }
 
 fn Stockroom.ring_up(edit self, hour: Int, visit: Visit) -> Outcome {
+  claim every i, before in old @bins {
+    @bins[i].card.has_sold(before.card, hour, (old self).supply(visit, Fitting.all[i]))
+  }
+
+  claim result.pence == visit.list.keys().sum(it => (old self).supply(visit, it) * it.pence)
+
   var pence = 0, missing = List<Fitting>()
   for fitting, need in visit.list {
+    invariant every i, before in old @bins {
+      if _rest.has(Fitting.all[i]) {
+        identical(@bins[i], before)
+      } else {
+        @bins[i].card.has_sold(before.card, hour, (old self).supply(visit, Fitting.all[i]))
+      }
+    }
+
+    invariant pence == visit.list.keys()[..visit.list.size - _rest.size()]
+      .sum(it => (old self).supply(visit, it) * it.pence)
+
     if @lacks(fitting, need) {
       missing.push(fitting)
     } else {

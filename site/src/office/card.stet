@@ -101,6 +101,21 @@ fn Card.place(edit self, source: Source, cartons: Cartons, placed: Int, due: Int
   @awaited.push(order)
 }
 
+// Whether a sale of this many at this hour is all that has changed. A sale of none leaves no line.
+pub spec fn Card.has_sold(self, before: Card, hour: Int, quantity: Int) -> Bool {
+  if quantity == 0 { return identical(self, before) }
+  line = @ledger.last() else return false
+  @ledger == before.ledger + [line]
+    and line.hour == hour
+    and line.movement == :sale
+    and line.change == -quantity
+    and @has_same_orders(before)
+}
+
+pub spec fn Card.has_same_orders(self, before: Card) -> Bool {
+  @awaited == before.awaited and @received == before.received
+}
+
 pub fn Card.sell(edit self, hour: Int, quantity: Int) { @post(hour, :sale, -quantity) }
 
 // Corrects the record to what a count found, and returns the correction.

@@ -13,7 +13,11 @@ pub fn with_flux(flux: Stocktake) -> Season {
   list = Map.of([Fitting.solder, :flux], fitting => (fitting, Need { quantity: 1 }))
   Season(Script {
     seed: 0,
-    opening: Stockroom(fitting => if fitting == :flux { flux } else { Stocktake { recorded: 500, real: 500 } }),
+    opening: Stockroom(fitting => if fitting == :flux {
+      flux
+    } else {
+      Stocktake { recorded: 500, real: 500 }
+    }),
     visits: List.filled(60, Visit { plumber: "Ann", job: "Test", list }),
   })
 }
