@@ -1,6 +1,6 @@
 // A bin is a real shelf, together with the card that's meant to describe it.
 import ../catalogue { Fitting }
-import ../office/card { Card, Entry }
+import ../office/card { Card, Entry, Order }
 
 // The ways in which a shelf changes without the office knowing.
 pub table Mistake | label: Str {
@@ -102,7 +102,18 @@ pub fn Bin.send_van(edit self, hour: Int) { @card.send_van(hour) }
 pub fn Bin.receive(edit self, hour: Int, short: [Int]) {
   claim @card.fitting == old @card.fitting
 
+  // The card goes by the paperwork, so it's the same whether or not a carton was missing.
+  claim @card.has_booked_in(old @card, old @card.due_by(hour), hour)
+  claim @card.awaited == old @card.due_after(hour)
+
+  spec var booked: [Order] = []
   while @card.receive(hour) is some(order) {
+    invariant @card.fitting == old @card.fitting
+    invariant @card.has_booked_in(old @card, booked, hour)
+    invariant booked + @card.due_by(hour) == old @card.due_by(hour)
+    invariant @card.due_after(hour) == old @card.due_after(hour)
+
+    spec booked = booked + [order]
     @shelf += order.cartons * @card.fitting.carton
     if order.source == :supplier and short.has(@card.received.count(it => it.source == :supplier)) {
       @slip(hour, :short_delivery, -@card.fitting.carton)

@@ -154,6 +154,11 @@ pub fn Stockroom.reorder(edit self, hour: Int) {
 }
 
 pub fn Stockroom.receive(edit self, hour: Int, short_deliveries: Map<Fitting, List<Int>>) {
+  claim every i, before in old @bins {
+    @bins[i].card.has_booked_in(before.card, before.card.due_by(hour), hour)
+      and @bins[i].card.awaited == before.card.due_after(hour)
+  }
+
   for edit bin in @bins {
     bin.receive(hour, short_deliveries.get(bin.card.fitting) else [])
   }

@@ -200,11 +200,33 @@ pub fn Card.send_van(edit self, hour: Int) {
   if not @awaits_van() { @place(:van, 1, hour, hour + van_hours) }
 }
 
+pub spec fn Card.due_by(self, hour: Int) -> [Order] { @awaited.filter(order => order.due <= hour) }
+
+pub spec fn Card.due_after(self, hour: Int) -> [Order] {
+  @awaited.filter(order => order.due > hour)
+}
+
+// Whether these orders have been booked in at this hour, each by one line with the quantity on its
+// paperwork, and the ledger has gained nothing else.
+pub spec fn Card.has_booked_in(self, before: Card, orders: [Order], hour: Int) -> Bool {
+  start = before.ledger.size
+  @received == before.received + orders
+    and @ledger.size == start + orders.size
+    and @ledger[..start] == before.ledger
+    and every i, order in orders {
+      @ledger[start + i].hour == hour
+        and @ledger[start + i].movement == order.source.movement
+        and @ledger[start + i].change == order.cartons * @fitting.carton
+    }
+}
+
 // Books in one order that's due, at the quantity on its paperwork, and returns it.
 pub fn Card.receive(edit self, hour: Int) -> Order? {
   // The stock moves from "on order" to the record in one step, so no shortage appears between.
   claim @position() == old @position()
   claim (result is none) == (every order in old @awaited { order.due > hour })
+  claim @due_after(hour) == old @due_after(hour)
+  claim if result is some(order) { old @due_by(hour) == [order] + @due_by(hour) }
 
   order = @awaited.remove(try @awaited.find_where(order => order.due <= hour))
   @post(hour, order.source.movement, order.cartons * @fitting.carton)
