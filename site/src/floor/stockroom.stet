@@ -36,26 +36,45 @@ spec fn Stockroom.supply(self, visit: Visit, fitting: Fitting) -> Int {
   if @bin(fitting).shelf >= need.quantity { need.quantity } else { 0 }
 }
 
+pub spec fn Stockroom.price(self, visit: Visit) -> Int {
+  visit.list.keys().sum(it => @supply(visit, it) * it.pence)
+}
+
+pub spec fn Stockroom.has_essentials(self, visit: Visit) -> Bool {
+  every fitting, need in visit.list {
+    if need.is_essential { @bins[Int(fitting)].shelf >= need.quantity }
+  }
+}
+
+// Whether the cards have learnt what this plumber bought, and nothing else.
+pub spec fn Stockroom.has_served(
+  self,
+  before: Stockroom,
+  hour: Int,
+  visit: Visit,
+  is_sold: Bool,
+) -> Bool {
+  every i, bin in before.bins {
+    @bins[i].card.has_sold(
+      bin.card,
+      hour,
+      if is_sold { before.supply(visit, Fitting.all[i]) } else { 0 },
+    )
+  }
+}
+
 pub fn Stockroom.serve(edit self, hour: Int, visit: Visit) -> Outcome {
   // The plumber buys exactly when every essential is really on the shelf.
-  claim result.is_sold == (every fitting, need in visit.list {
-    if need.is_essential { (old @bins)[Int(fitting)].shelf >= need.quantity }
-  })
+  claim result.is_sold == (old self).has_essentials(visit)
 
   // One who walks away takes nothing, and leaves no trace in the records.
   claim if not result.is_sold { result.pence == 0 and identical(self, old self) }
 
-  // The records learn what was sold and nothing else, so they hear of no slip and no empty shelf.
-  claim if result.is_sold {
-    every i, before in old @bins {
-      @bins[i].card.has_sold(before.card, hour, (old self).supply(visit, Fitting.all[i]))
-    }
-  }
+  // The records hear of no slip, and of no empty shelf.
+  claim @has_served(old self, hour, visit, result.is_sold)
 
   // A buyer pays for just what was supplied.
-  claim if result.is_sold {
-    result.pence == visit.list.keys().sum(it => (old self).supply(visit, it) * it.pence)
-  }
+  claim if result.is_sold { result.pence == (old self).price(visit) }
 
   missing = @missing_essentials(visit)
   if not missing.is_empty() { return Outcome { is_sold: false, pence: 0, missing } }
@@ -77,11 +96,8 @@ fn Stockroom.missing_essentials(self, visit: Visit) -> List<Fitting> {
 }
 
 fn Stockroom.ring_up(edit self, hour: Int, visit: Visit) -> Outcome {
-  claim every i, before in old @bins {
-    @bins[i].card.has_sold(before.card, hour, (old self).supply(visit, Fitting.all[i]))
-  }
-
-  claim result.pence == visit.list.keys().sum(it => (old self).supply(visit, it) * it.pence)
+  claim @has_served(old self, hour, visit, true)
+  claim result.pence == (old self).price(visit)
 
   var pence = 0, missing = List<Fitting>()
   for fitting, need in visit.list {

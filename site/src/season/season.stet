@@ -5,6 +5,7 @@ import ../calendar
 import ../catalogue { Fitting }
 import ../floor/script { Script }
 import ../floor/stockroom { Stockroom }
+import ../floor/visit { Outcome }
 import ../office/watch { Reading }
 import ./call { Call }
 
@@ -31,6 +32,8 @@ pub type Season {
 }
 
 pub fn Season.new(script: Script) -> Season {
+  claim result.suggestions == result.branch.suggestions(0)
+
   Season {
     script: Frozen.of(script),
     branch: script.opening,
@@ -50,10 +53,53 @@ pub fn Season.at_handover(seed: Int) -> Season {
 pub fn Season.now(self) -> Int { @calls.size }
 pub fn Season.is_over(self) -> Bool { @now() >= @script.visits.size }
 
+// As an hour begins, the office books in what's due, and in the morning it then reviews every card.
+// It does nothing else, and none of that depends on a shelf.
+spec fn has_begun(room: Stockroom, before: Stockroom, hour: Int) -> Bool {
+  every i, bin in before.bins {
+    room.bins[i].card.has_booked_in(bin.card, bin.card.due_by(hour), hour)
+      and if calendar.is_morning(hour) {
+        room.bins[i].card.is_reviewed(bin.card.due_after(hour), hour)
+      } else {
+        room.bins[i].card.awaited == bin.card.due_after(hour)
+      }
+  }
+}
+
+// Whether this is what became of the latest plumber, and all that the hour has done to the cards.
+spec fn Season.has_traded(self, room: Stockroom, before: Stockroom, outcome: Outcome) -> Bool {
+  hour = @now() - 1
+  visit = @script.visits[hour]
+  outcome.is_sold == before.has_essentials(visit)
+    and outcome.pence == (if outcome.is_sold { before.price(visit) } else { 0 })
+    and any served: Stockroom {
+      served.has_served(before, hour, visit, outcome.is_sold)
+        and if @is_over() { identical(room, served) } else { has_begun(room, served, @now()) }
+    }
+}
+
 // Serves this hour's plumber, and gets ready for the next.
 pub fn Season.advance(edit self) {
-  // The day's list only ever comes from the watch.
-  claim @suggestions == old @suggestions or @suggestions == @branch.suggestions(@now())
+  // The day's list only ever comes from the watch, and only the clock decides when it's renewed.
+  claim @suggestions
+    == if calendar.is_morning(@now()) and not @is_over() {
+      @branch.suggestions(@now())
+    } else {
+      old @suggestions
+    }
+
+  // Both branches meet the same plumber, and keep their cards by the same rules.
+  claim if old @is_over() {
+    identical(self, old self)
+  } else {
+    @calls.last() is some(call)
+      and @calls == old @calls + [call]
+      and call.hour == old @now()
+      and @has_traded(@branch, old @branch, call.here)
+      and @has_traded(@twin, old @twin, call.twin)
+  }
+
+  claim @decisions == old @decisions and identical(@script, old @script)
 
   hour = @now()
   visit = @script.visits.get(hour) else return
@@ -72,6 +118,9 @@ fn Season.begin_hour(edit self, hour: Int) {
 }
 
 pub fn Season.run_until(edit self, hour: Int) {
+  claim @now() == max(old @now(), min(hour, @script.visits.size))
+  claim @decisions == old @decisions
+
   while @now() < hour and not @is_over() { @advance() }
 }
 

@@ -39,6 +39,19 @@ test "a transfer comes in two hours, and the shortage that it covers isn't order
   expect season.branch.bin(:flux).card.on_order() == 0
 }
 
+test "the day's list stands through a count and a delivery, and is renewed next morning" {
+  var season = without_flux()
+  season.run_until(36)
+  morning_list = season.suggestions
+  season.order(:count, morning_list[0].fitting)
+  season.order(:transfer, morning_list[1].fitting)
+  season.run_until(47)
+  expect season.suggestions == morning_list
+  expect morning_list.map(it => it.fitting) == [:isolator, :ptfe_tape, :elbow_15]
+  season.advance()
+  expect season.suggestions.map(it => it.fitting) == [:elbow_15, :basin_flexi, :p_trap]
+}
+
 test "a day has four counts and two transfers, and no bin gets the same one twice" {
   var season = without_flux()
   for fitting in Fitting.all[..4] { season.order(:count, fitting) }
