@@ -105,10 +105,11 @@ pub fn Bin.receive(edit self, hour: Int, short: [Int]) {
   // The card goes by the paperwork, so it's the same whether or not a carton was missing.
   claim @card.has_booked_in(old @card, old @card.due_by(hour), hour)
   claim @card.awaited == old @card.due_after(hour)
+  claim @card.has_same_errands(old @card)
 
   spec var booked: [Order] = []
   while @card.receive(hour) is some(order) {
-    invariant @card.fitting == old @card.fitting
+    invariant @card.fitting == old @card.fitting and @card.has_same_errands(old @card)
     invariant @card.has_booked_in(old @card, booked, hour)
     invariant booked + @card.due_by(hour) == old @card.due_by(hour)
     invariant @card.due_after(hour) == old @card.due_after(hour)

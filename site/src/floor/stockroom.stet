@@ -173,6 +173,7 @@ pub fn Stockroom.receive(edit self, hour: Int, short_deliveries: Map<Fitting, Li
   claim every i, before in old @bins {
     @bins[i].card.has_booked_in(before.card, before.card.due_by(hour), hour)
       and @bins[i].card.awaited == before.card.due_after(hour)
+      and @bins[i].card.has_same_errands(before.card)
   }
 
   for edit bin in @bins {

@@ -88,6 +88,16 @@ pub fn Card.is_short(self) -> Bool { @position() < reorder_point(@fitting) }
 pub fn Card.awaits_van(self) -> Bool { @awaited.any(order => order.source == :van) }
 pub fn Card.next_due(self) -> Int? { @awaited.map(order => order.due).min() }
 
+pub spec fn Card.counts_made(self) -> Int { @ledger.count(entry => entry.movement == :count) }
+
+pub spec fn Card.vans_sent(self) -> Int {
+  @received.count(order => order.source == :van) + @awaited.count(order => order.source == :van)
+}
+
+pub spec fn Card.has_same_errands(self, before: Card) -> Bool {
+  @counts_made() == before.counts_made() and @vans_sent() == before.vans_sent()
+}
+
 fn Card.post(edit self, hour: Int, movement: Movement, change: Int) {
   @ledger.push(Entry { hour, movement, change })
   @recorded += change

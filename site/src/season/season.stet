@@ -30,6 +30,34 @@ pub type Season {
   // These are chosen each morning, and stand for the day.
   pub readonly suggestions: List<Reading>,
 }
+  // Every count and van on the cards has been charged for, and every one charged for is on the
+  // cards.
+  claim every errand: Errand {
+    every fitting: Fitting {
+      errands_run(@branch, errand, fitting)
+        == errands_run(@script.opening, errand, fitting)
+          + @decisions.count(it => it.errand == errand and it.fitting == fitting)
+    }
+  }
+  // The twin has the same luck, so the two only ever differ because of a decision.
+  claim if @decisions.is_empty() {
+    identical(@branch, @twin) and every call in @calls { identical(call.here, call.twin) }
+  }
+  // No day goes over its allowance.
+  claim every errand: Errand {
+    every day: Int {
+      @decisions.count(it => it.errand == errand and calendar.day_of(it.hour) == day)
+        <= errand.most_a_day
+    }
+  }
+
+spec fn errands_run(room: Stockroom, errand: Errand, fitting: Fitting) -> Int {
+  card = room.bin(fitting).card
+  match errand {
+    :count => card.counts_made()
+    :transfer => card.vans_sent()
+  }
+}
 
 pub fn Season.new(script: Script) -> Season {
   claim result.suggestions == result.branch.suggestions(0)
@@ -108,6 +136,8 @@ pub fn Season.advance(edit self) {
 }
 
 fn Season.begin_hour(edit self, hour: Int) {
+  claim has_begun(@branch, old @branch, hour) and has_begun(@twin, old @twin, hour)
+
   @branch.receive(hour, @script.short_deliveries)
   @twin.receive(hour, @script.short_deliveries)
   if calendar.is_morning(hour) {
