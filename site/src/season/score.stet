@@ -26,6 +26,14 @@ pub fn Score.new(season: Season, since: Size) -> Score {
   // The sales that are called saved, less the knock-on losses, are exactly the lead over the twin.
   claim result.saved - result.knock_on == result.twin_walked - result.walked
 
+  // A sale is only called saved if the plumber bought here and walked away there.
+  spec saved = season.calls[since..].filter(call => call.here.is_sold and not call.twin.is_sold)
+  claim result.saved == saved.size and result.saved_pence == saved.sum(call => call.here.pence)
+
+  // She's charged once for each errand, and gets no credit for doing nothing.
+  claim result.spent() == season.decisions.sum(it => it.errand.pence)
+  claim if season.decisions.is_empty() { result.saved == 0 and result.profit() == 0 }
+
   calls = season.calls[since..]
   Score {
     saved: number_of(calls, :saved),

@@ -167,6 +167,17 @@ pub fn Season.left_today(self, errand: Errand) -> Int {
 }
 
 pub fn Season.refusal(self, errand: Errand, fitting: Fitting) -> Refusal? {
+  // An errand is allowed unless the season is over, the day's are used up, or it would be a repeat.
+  spec today = @decisions.filter(
+    it => it.errand == errand and calendar.day_of(it.hour) == calendar.day_of(@now())
+  )
+  spec is_repeat = match errand {
+    :count => any decision in today { decision.fitting == fitting }
+    :transfer => any order in @branch.bin(fitting).card.awaited { order.source == :van }
+  }
+
+  claim (result is none) == (not @is_over() and today.size < errand.most_a_day and not is_repeat)
+
   if @is_over() { return :season_over }
   if errand == :count and @done_today(:count).has(fitting) { return :counted_today }
   if errand == :transfer and @branch.bin(fitting).card.awaits_van() { return :van_on_the_road }
