@@ -5,7 +5,7 @@ import extra/data_table { column }
 import widgets/dialog
 import ../catalogue { Fitting }
 import ../floor/bin { Bin }
-import ../office/watch
+import ../season/advice
 import ./errands { ErrandButton, Finding }
 import ./fitting_picture { FittingPicture }
 import ./log_table { LogTable, when_column }
@@ -25,7 +25,7 @@ const change_columns = [
 
 pub view BinSheet(fitting: Fitting) {
   live bin = session.season.branch.bin(fitting)
-  live reading = watch.assess(@bin.card, session.now)
+  live reading = advice.reading(session.season, fitting)
 
   <dialog.Sheet
     side={:right}

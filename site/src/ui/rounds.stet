@@ -3,22 +3,13 @@ import ../calendar
 import ../catalogue { Fitting }
 import ../office/card { van_hours }
 import ../office/watch { Reading }
+import ../season/advice
 import ./errands { ErrandButton, Finding }
 import ./fitting_picture { FittingPicture }
 import ./session { OnFlag }
 import ./words
 
-// The offer stays while its van is on the road, so that no other slides under the pointer.
-fn offers_transfer(fitting: Fitting) -> Bool {
-  bin = session.season.branch.bin(fitting)
-  bin.card.awaits_van() or watch.needs_transfer(bin.card, session.now)
-}
-
-// A suggested bin has its offer in its own row.
-live running_out = Fitting.all.filter(
-  fitting => offers_transfer(fitting)
-    and not session.season.suggestions.any(it => it.fitting == fitting)
-)
+live running_out = advice.running_out(session.season)
 
 pub view Rounds() {
   <section class="panel rounds" aria-label="Today's rounds" tabindex="-1">
@@ -75,7 +66,9 @@ view Suggestion(reading: Reading) {
       } else {
         <ErrandButton errand={:count} fitting={reading.fitting}/>
       }
-      if offers_transfer(reading.fitting) { <TransferOffer fitting={reading.fitting}/> }
+      if advice.offers_transfer(session.season, reading.fitting) {
+        <TransferOffer fitting={reading.fitting}/>
+      }
     </div>
   </li>
 }

@@ -4,6 +4,7 @@ import widgets/dialog
 import widgets/toasts
 import ../calendar
 import ../catalogue { Fitting }
+import ../season/advice
 import ../season/diary { Diary }
 import ../season/routine { Routine }
 import ../season/score { Score }
@@ -80,7 +81,7 @@ fn begin_day() {
 }
 
 fn pause_for_flags() {
-  flagged = @season.suggestions.count(it => it.concern.is_flagged)
+  flagged = advice.to_count(@season).size
   if flagged == 0 or not @is_playing { return }
   @is_playing = false
   toasts.show("Paused for {flagged.with_noun("flagged bin", "flagged bins")} on today's list.")

@@ -2,7 +2,7 @@
 import ../calendar { hours_a_week }
 import ../floor/bin { Bin, Level }
 import ../office/card { reorder_point }
-import ../office/watch
+import ../season/advice
 import ./session
 
 // The drawing is in hours across and units up, and is stretched to fit its box.
@@ -25,7 +25,7 @@ pub view StockChart(bin: Bin) {
   live top = max(@levels.max() else 0, @point)
   live bottom = min(@levels.min() else 0, 0)
   live weeks = min(calendar.week_of(session.now), calendar.weeks)
-  live reading = watch.assess(bin.card, session.now)
+  live reading = advice.reading(session.season, bin.card.fitting)
 
   <figure>
     <div class="units"><span>"{@top}"</span><span>"{@bottom}"</span></div>

@@ -3,6 +3,7 @@ import icons { Icon }
 import ../catalogue { Aisle, Fitting }
 import ../office/card { reorder_point }
 import ../office/watch { Concern }
+import ../season/advice
 import ./fitting_picture { FittingPicture }
 import ./peek_switch { PeekSwitch }
 import ./session
@@ -47,7 +48,7 @@ pub view Wall() {
 
 view BinFront(fitting: Fitting) {
   live bin = session.season.branch.bin(fitting)
-  live concern = watch.assess(@bin.card, session.now).concern
+  live concern = advice.reading(session.season, fitting).concern
 
   <button
     class="plain bin"

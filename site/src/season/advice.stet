@@ -1,0 +1,56 @@
+// All the advice that's given beside the day's list. The page and the routines take theirs from
+// here, where it's proved to ignore the shelves.
+import ../catalogue { Fitting }
+import ../office/watch { Reading }
+import ./season { Season }
+
+// What the watch makes of this bin now, for its flag on the wall and the verdict on its sheet.
+pub fn reading(season: Season, fitting: Fitting) -> Reading {
+  watch.assess(season.branch.bin(fitting).card, season.now())
+}
+
+// The flagged bins on the day's list.
+pub fn to_count(season: Season) -> List<Fitting> {
+  season.suggestions.filter(it => it.concern.is_flagged).map(it => it.fitting)
+}
+
+fn needs_transfer(season: Season, fitting: Fitting) -> Bool {
+  watch.needs_transfer(season.branch.bin(fitting).card, season.now())
+}
+
+pub fn to_transfer(season: Season) -> List<Fitting> {
+  Fitting.all.filter(it => needs_transfer(season, it))
+}
+
+// The offer stays while its van is on the road, so that no other slides under the pointer.
+pub fn offers_transfer(season: Season, fitting: Fitting) -> Bool {
+  season.branch.bin(fitting).card.awaits_van() or needs_transfer(season, fitting)
+}
+
+// This leaves out a suggested bin, which has its offer in its own row.
+fn is_running_out(season: Season, fitting: Fitting) -> Bool {
+  offers_transfer(season, fitting) and not season.suggestions.any(it => it.fitting == fitting)
+}
+
+pub fn running_out(season: Season) -> List<Fitting> {
+  Fitting.all.filter(it => is_running_out(season, it))
+}
+
+// Whether two seasons look alike from the office. Their shelves, slips, twins and luck may differ.
+pub spec fn look_alike(one: Season, other: Season) -> Bool {
+  one.branch.has_same_cards(other.branch)
+    and one.now() == other.now()
+    and one.suggestions == other.suggestions
+}
+
+pub proof fn advice_ignores_the_shelves(one: Season, other: Season, fitting: Fitting) {
+  require look_alike(one, other)
+  claim reading(one, fitting) == reading(other, fitting)
+  claim to_count(one) == to_count(other)
+  claim to_transfer(one) == to_transfer(other)
+  claim offers_transfer(one, fitting) == offers_transfer(other, fitting)
+  claim running_out(one) == running_out(other)
+
+  filter_same(Fitting.all, it => needs_transfer(one, it), it => needs_transfer(other, it))
+  filter_same(Fitting.all, it => is_running_out(one, it), it => is_running_out(other, it))
+}
