@@ -1,7 +1,7 @@
 // Ways to run the branch without a manager, to stand in for her or to compare her with.
 import ../calendar
 import ../catalogue { Fitting }
-import ../office/watch
+import ./advice
 import ./score { Score }
 import ./season { Errand, Season }
 
@@ -14,17 +14,27 @@ pub table Routine | label: Str     | detail: Str {
 
 // Does one morning's counts, and then sends for whatever the records show to be running out.
 pub fn Routine.do_rounds(self, edit season: Season) {
-  for fitting in @bins_to_count(season) { order_if_allowed(edit season, :count, fitting) }
-  for fitting in Fitting.all {
-    if watch.needs_transfer(season.branch.bin(fitting).card, season.now()) {
-      order_if_allowed(edit season, :transfer, fitting)
+  // A routine asks for just what the records advise, so a shelf only sways it by being counted.
+  claim ask_for.calls.size == 2
+  claim before ask_for(current, errand, fittings) {
+    if ask_for never called {
+      errand == :count and fittings == @bins_to_count(current)
+    } else {
+      errand == :transfer and fittings == advice.to_transfer(current)
     }
   }
+
+  // Nor can it learn about a shelf by trying a count or an hour on a copy.
+  claim never uses Season.order except [ask_for]
+  claim never uses Season.advance
+
+  ask_for(edit season, :count, @bins_to_count(season))
+  ask_for(edit season, :transfer, advice.to_transfer(season))
 }
 
 fn Routine.bins_to_count(self, season: Season) -> List<Fitting> {
   match self {
-    :deputy => season.suggestions.filter(it => it.concern.is_flagged).map(it => it.fitting)
+    :deputy => advice.to_count(season)
     :rota => {
       first = calendar.day_of(season.now()) * rota_bins_a_day
       List.filled_by(rota_bins_a_day, i => Fitting.all[(first + i) % Fitting.all.size])
@@ -32,9 +42,21 @@ fn Routine.bins_to_count(self, season: Season) -> List<Fitting> {
   }
 }
 
-// The manager may have run the errand already, or used up the day's allowance.
-fn order_if_allowed(edit season: Season, errand: Errand, fitting: Fitting) {
-  season.order(errand, fitting) catch _ {}
+pub proof fn counts_ignore_the_shelves(routine: Routine, one: Season, other: Season) {
+  require advice.look_alike(one, other)
+  claim routine.bins_to_count(one) == routine.bins_to_count(other)
+}
+
+// Some may be refused, since the manager may have run them already, or used up the day's allowance.
+fn ask_for(edit season: Season, errand: Errand, fittings: [Fitting]) {
+  claim Season.order.calls.size == fittings.size
+  claim before Season.order(_, asked, fitting) {
+    asked == errand and fitting == fittings[Season.order.calls.size]
+  }
+
+  for fitting in fittings {
+    season.order(errand, fitting) catch _ {}
+  }
 }
 
 // How this routine would have done in the manager's place.

@@ -1,3 +1,5 @@
+import ../floor/script { Script }
+import ../floor/stockroom { Stockroom, Stocktake }
 import ./fixtures { without_flux }
 
 test "the deputy counts nothing until a bin is flagged" {
@@ -12,6 +14,14 @@ test "the deputy sends for a bin that's known to be empty, and only once" {
   Routine.deputy.do_rounds(edit season)
   Routine.deputy.do_rounds(edit season)
   expect season.done_today(:transfer) == [:flux]
+}
+
+test "when more bins need a van than the day allows, the shelves don't choose among them" {
+  bare = each(Fitting.elbow_15, :elbow_22, :cement)
+  opening = Stockroom(it => Stocktake { recorded: 0, real: if it == bare { 0 } else { 50 } })
+  var season = Season(Script { seed: 0, opening, visits: without_flux().script.visits })
+  Routine.deputy.do_rounds(edit season)
+  expect season.done_today(:transfer) == [:elbow_15, :elbow_22]
 }
 
 test "the rota works along the shelves" {
