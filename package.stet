@@ -6,5 +6,15 @@ limits site
   // The office reorders and suggests from its cards alone, so it may call nothing that knows a real shelf.
   only site/src/floor/, site/src/season/, site/src/ui/ may use site/src/floor/
   only site/src/season/, site/src/ui/, site/src/app may use site/src/season/, site/src/ui/
+  // No file may both give advice and read a shelf, so never put one on both of these lines.
+  only site/src/season/routine, site/src/ui/rounds, site/src/ui/session, site/src/ui/verdict, site/src/ui/wall may use site/src/season/advice.stet
+  only site/src/season/credit, site/src/ui/bin_sheet, site/src/ui/book_rows, site/src/ui/counter, site/src/ui/pile, site/src/ui/report, site/src/ui/stock_chart may use site/src/floor/peek.stet
+  // Nor can a file get round those, by asking the watch itself or by asking a file that peeks.
+  only site/src/floor/stockroom, site/src/season/advice, site/src/ui/guide, site/src/ui/words may use site/src/office/watch.stet
+  only site/src/ui/book_rows may use site/src/season/credit.stet
+  only site/src/ui/books may use site/src/ui/book_rows.stet
+  // A count or a sale would give a shelf away even on a copy, so few files may make one.
+  only site/src/season/season may use site/src/floor/stockroom.Stockroom.count, site/src/floor/stockroom.Stockroom.serve
+  only site/src/season/diary, site/src/season/routine, site/src/ui/session may use site/src/season/season.Season.order, site/src/season/season.Season.advance, site/src/season/season.Season.run_until, site/src/season/routine.Routine.do_rounds, site/src/season/diary.Diary.replay
 
 ui site/

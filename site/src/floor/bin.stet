@@ -15,8 +15,8 @@ pub data Slip { hour: Int, mistake: Mistake, change: Int }
 
 pub type Bin {
   pub readonly card: Card,
-  pub readonly shelf: Int,
-  pub readonly slips: List<Slip> = [],
+  internal readonly shelf: Int,
+  internal readonly slips: List<Slip> = [],
 }
   // Real stock never goes negative.
   claim @shelf >= 0
@@ -27,7 +27,7 @@ fn units_moved(entry: Entry) -> Int {
   if entry.movement == :count { 0 } else { entry.change }
 }
 
-pub fn Bin.new(fitting: Fitting, recorded: Size, real: Size) -> Bin {
+internal fn Bin.new(fitting: Fitting, recorded: Size, real: Size) -> Bin {
   claim result.card.fitting == fitting
 
   var bin = Bin { card: Card(fitting, recorded), shelf: recorded }
@@ -36,9 +36,9 @@ pub fn Bin.new(fitting: Fitting, recorded: Size, real: Size) -> Bin {
 }
 
 // The shelf is bare, though the record says that there's stock.
-pub fn Bin.is_secretly_empty(self) -> Bool { @shelf == 0 and @card.recorded > 0 }
+internal fn Bin.is_secretly_empty(self) -> Bool { @shelf == 0 and @card.recorded > 0 }
 
-pub fn Bin.slip(edit self, hour: Int, mistake: Mistake, change: Int) {
+internal fn Bin.slip(edit self, hour: Int, mistake: Mistake, change: Int) {
   proved require @shelf + change >= 0
   claim identical(@card, old @card)
 
@@ -47,7 +47,7 @@ pub fn Bin.slip(edit self, hour: Int, mistake: Mistake, change: Int) {
   @slips.push(Slip { hour, mistake, change })
 }
 
-pub fn Bin.sell(edit self, hour: Int, quantity: Int) {
+internal fn Bin.sell(edit self, hour: Int, quantity: Int) {
   proved require 0 < quantity <= @shelf
   claim @shelf == old @shelf - quantity and @card.recorded == old @card.recorded - quantity
   claim @card.fitting == old @card.fitting
@@ -71,7 +71,7 @@ pub spec fn Bin.is_counted(self, before: Bin, hour: Int) -> Bool {
 }
 
 // Returns the correction that was logged.
-pub fn Bin.count(edit self, hour: Int) -> Int {
+internal fn Bin.count(edit self, hour: Int) -> Int {
   claim @is_counted(old self, hour)
   claim @shelf == old @shelf and @card.recorded == @shelf
   claim result == @shelf - old @card.recorded
@@ -89,17 +89,17 @@ pub spec fn Bin.has_same_stock(self, before: Bin) -> Bool {
     and @card.received == before.card.received
 }
 
-pub fn Bin.reorder(edit self, hour: Int) {
+internal fn Bin.reorder(edit self, hour: Int) {
   claim @card.is_reviewed(old @card.awaited, hour) and @has_same_stock(old self)
 
   @card.reorder(hour)
 }
 
-pub fn Bin.send_van(edit self, hour: Int) { @card.send_van(hour) }
+internal fn Bin.send_van(edit self, hour: Int) { @card.send_van(hour) }
 
 // Puts away whatever is due. `short` says which of the supplier's deliveries lack a carton,
 // counting from one.
-pub fn Bin.receive(edit self, hour: Int, short: [Int]) {
+internal fn Bin.receive(edit self, hour: Int, short: [Int]) {
   claim @card.fitting == old @card.fitting
 
   // The card goes by the paperwork, so it's the same whether or not a carton was missing.
@@ -128,7 +128,7 @@ pub fn Bin.recorded_history(self) -> List<Level> {
   running_totals(@card.ledger.map(entry => (entry.hour, entry.change)))
 }
 
-pub fn Bin.real_history(self) -> List<Level> {
+internal fn Bin.real_history(self) -> List<Level> {
   booked = @card.ledger.map(entry => (entry.hour, units_moved(entry)))
   running_totals(booked + @slips.map(slip => (slip.hour, slip.change)))
 }

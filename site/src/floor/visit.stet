@@ -11,4 +11,4 @@ pub data Visit { plumber: Text, job: Text, list: Map<Fitting, Need> }
 
 // `missing` is what the shelves couldn't supply: the extras that a buyer did without, or the
 // essentials that a plumber walked away for.
-pub data Outcome { is_sold: Bool, pence: Int, missing: List<Fitting> }
+pub type Outcome { pub is_sold: Bool, pub pence: Int, internal missing: List<Fitting> }

@@ -1,13 +1,14 @@
 // Which of the manager's decisions lies behind a saved sale. The twin settles whether a sale was
 // saved, but several decisions may have helped, so this is a best guess at the main one.
 import ../calendar
+import ../floor/peek
 import ../office/card { Card }
 import ./call { Call }
 import ./season { Decision, Season }
 
 // Returns none if she has mended none of the bins that the twin was short of.
 pub fn decision_behind(season: Season, call: Call) -> Decision? {
-  call.twin.missing
+  peek.missing(call.twin)
     .filter_map(fitting => remedy(season.branch.bin(fitting).card, call.hour))
     .max_by(it => it.hour)
 }

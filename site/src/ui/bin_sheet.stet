@@ -5,13 +5,14 @@ import extra/data_table { column }
 import widgets/dialog
 import ../catalogue { Fitting }
 import ../floor/bin { Bin }
-import ../season/advice
+import ../floor/peek
 import ./errands { ErrandButton, Finding }
 import ./fitting_picture { FittingPicture }
 import ./log_table { LogTable, when_column }
 import ./peek_switch { PeekSwitch }
 import ./session
 import ./stock_chart { StockChart }
+import ./verdict { Verdict }
 import ./words
 
 data ChangeRow { hour: Int, what: Text, change: Int }
@@ -25,7 +26,6 @@ const change_columns = [
 
 pub view BinSheet(fitting: Fitting) {
   live bin = session.season.branch.bin(fitting)
-  live reading = advice.reading(session.season, fitting)
 
   <dialog.Sheet
     side={:right}
@@ -48,12 +48,7 @@ pub view BinSheet(fitting: Fitting) {
       </header>
       <Figures bin={@bin}/>
       <StockChart bin={@bin}/>
-      <p id="verdict">
-        <span class="badge" class.warning={@reading.concern.is_flagged}>
-          {@reading.concern.label}
-        </span>
-        " {words.reason(@reading)} {words.coming(@bin.card)}"
-      </p>
+      <Verdict fitting={fitting}/>
       <div class="row">
         <ErrandButton errand={:count} fitting={fitting}/>
         <ErrandButton errand={:transfer} fitting={fitting}/>
@@ -72,7 +67,7 @@ view Figures(bin: Bin) {
     <div>
       <dt>"Real shelf"</dt>
       <dd class="real">
-        if session.shows_shelves { "{bin.shelf}" } else { "?" }
+        if session.shows_shelves { "{peek.shelf(bin)}" } else { "?" }
       </dd>
     </div>
     <div><dt>"On order"</dt><dd>"{bin.card.on_order()}"</dd></div>
@@ -81,7 +76,8 @@ view Figures(bin: Bin) {
 }
 
 view Slips(bin: Bin) {
-  live rows = bin.slips.reversed()
+  live rows = peek.slips(bin)
+    .reversed()
     .map(slip => ChangeRow { hour: slip.hour, what: slip.mistake.label, change: slip.change })
 
   <section id="slips" class="stack">

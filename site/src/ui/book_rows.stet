@@ -1,6 +1,7 @@
 // The rows of the branch's books.
 import fields
 import ../calendar
+import ../floor/peek
 import ../floor/visit { Need }
 import ../catalogue { Fitting }
 import ../office/card { Card, Order, reorder_point }
@@ -40,8 +41,8 @@ pub fn saved(season: Season) -> List<SavedRow> {
     SavedRow {
       hour: call.hour,
       plumber: "{visit.plumber} · {visit.job}",
-      list: listed(visit.list.filter((fitting, _) => not call.here.missing.has(fitting))),
-      lacking: labels(call.twin.missing),
+      list: listed(visit.list.filter((fitting, _) => not peek.missing(call.here).has(fitting))),
+      lacking: labels(peek.missing(call.twin)),
       thanks: thanks(season, call),
       pence: call.here.pence,
     }
@@ -60,7 +61,7 @@ pub fn lost(season: Season, shows_shelves: Bool) -> List<LostRow> {
       hour: call.hour,
       plumber: "{visit.plumber} · {visit.job}",
       essentials: listed(visit.list.filter((_, need) => need.is_essential)),
-      lacking: if shows_shelves { labels(call.here.missing) } else { "Didn't say" },
+      lacking: if shows_shelves { labels(peek.missing(call.here)) } else { "Didn't say" },
       pence: visit.list.map((fitting, need) => need.quantity * fitting.pence).sum(),
     }
   })

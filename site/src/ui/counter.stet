@@ -1,5 +1,6 @@
 // What's going on at the counter: today's deliveries, and the latest plumber's list.
 import ../calendar
+import ../floor/peek
 import ../season/call { Call }
 import ./counter_scene { CounterScene }
 import ./session
@@ -35,7 +36,7 @@ view Ticket(call: Call) {
       for fitting, need in @visit.list {
         <li class.essential={need.is_essential}>
           "{need.quantity} × {fitting.label}"
-          if call.here.missing.has(fitting) {
+          if peek.missing(call.here).has(fitting) {
             if session.shows_shelves { <span class="danger">" short"</span> }
           } else if call.here.is_sold {
             <span>" {words.money(need.quantity * fitting.pence)}"</span>

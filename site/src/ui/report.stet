@@ -1,4 +1,5 @@
 // The end of a season: where the manager's profit came from, and how others would have done.
+import ../floor/peek
 import ../season/routine { Routine }
 import ../season/score { Score, margin_percent }
 import ./session
@@ -14,7 +15,7 @@ pub view Report() {
   live seed = session.season.script.seed
   live rivals = Routine.all.map(routine => standing(routine, @seed))
   live you = Standing { name: "You", detail: "This season", score: session.score, is_you: true }
-  live still_empty = session.season.branch.bins.count(bin => bin.is_secretly_empty())
+  live still_empty = session.season.branch.bins.count(bin => peek.is_secretly_empty(bin))
 
   <section id="report" class="panel" aria-label="Season report" tabindex="-1" autofocus>
     <div>

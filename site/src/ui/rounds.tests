@@ -1,5 +1,6 @@
 import test_tabs { css, open_tab, wait }
 import ../catalogue { Fitting }
+import ../floor/peek
 import ../season/season { Season }
 
 with test_tabs
@@ -9,7 +10,7 @@ fn plumbers_since_a_sale(fitting: Fitting) -> Int {
   season = Season.at_handover(4)
   season.calls.reversed().find_where(call => {
     was_wanted = season.script.visits[call.hour].list.has(fitting)
-    was_wanted and call.here.is_sold and not call.here.missing.has(fitting)
+    was_wanted and call.here.is_sold and not peek.missing(call.here).has(fitting)
   }) else panic("it has never sold")
 }
 

@@ -1,9 +1,10 @@
 // One bin's stock over the season: its record, and for a peek, its real shelf.
 import ../calendar { hours_a_week }
 import ../floor/bin { Bin, Level }
+import ../floor/peek
 import ../office/card { reorder_point }
-import ../season/advice
 import ./session
+import ./verdict { Silence }
 
 // The drawing is in hours across and units up, and is stretched to fit its box.
 fn steps(levels: [Level], until: Int) -> Text {
@@ -19,13 +20,12 @@ pub view StockChart(bin: Bin) {
   live recorded = bin.recorded_history()
 
   // Without a peek this is empty, so that not even the scale gives the shelf away.
-  live real = if session.shows_shelves { bin.real_history() } else { List<Level>() }
+  live real = if session.shows_shelves { peek.real_history(bin) } else { List<Level>() }
   live point = reorder_point(bin.card.fitting)
   live levels = (@recorded + @real).map(level => level.units)
   live top = max(@levels.max() else 0, @point)
   live bottom = min(@levels.min() else 0, 0)
   live weeks = min(calendar.week_of(session.now), calendar.weeks)
-  live reading = advice.reading(session.season, bin.card.fitting)
 
   <figure>
     <div class="units"><span>"{@top}"</span><span>"{@bottom}"</span></div>
@@ -35,15 +35,7 @@ pub view StockChart(bin: Bin) {
       role="img"
       aria-label="Stock of {bin.card.fitting.label} over the season"
     >
-      if @reading.concern is :silent | :quiet {
-        <rect
-          class="silence"
-          x={session.now - @reading.silent_hours}
-          y={-@top}
-          width={@reading.silent_hours}
-          height={@top - @bottom}
-        />
-      }
+      <Silence class="silence" fitting={bin.card.fitting} top={@top} bottom={@bottom}/>
       <path class="axis" d="M0 0H{@weeks * hours_a_week}"/>
       for week in 0..=@weeks {
         <path class="axis" d="M{week * hours_a_week} {-@top}V{-@bottom}"/>

@@ -26,12 +26,6 @@ header p { flex: 1 1 14rem; margin: 0; font-size: 0.82rem; color: #aebccb; }
 .bin.flagged:hover { --plastic: #ffd87f; }
 .bin.flagged { --plastic: var(--amber); }
 
-.pile { display: flex; justify-content: center; align-items: end; height: 3.3rem; padding-inline: 0.8rem; overflow: hidden; }
-.piece { flex: 0 1 2.4rem; min-width: 0; width: 2.4rem; height: 2.4rem; margin: 0 -0.45rem -0.2rem; rotate: -8deg; transition: opacity 0.4s; }
-.piece:nth-child(2n) { rotate: 14deg; translate: 0 -3px; }
-.piece:nth-child(3n) { rotate: -20deg; }
-.piece.phantom { opacity: 0.16; filter: grayscale(1); }
-
 .front {
   display: flex;
   flex-wrap: wrap;
@@ -46,11 +40,8 @@ header p { flex: 1 1 14rem; margin: 0; font-size: 0.82rem; color: #aebccb; }
 .name { flex: 1 0 100%; font-size: min(0.78rem, 10.4cqi); font-weight: 600; text-align: start; white-space: normal; }
 .code { font-size: 0.7rem; color: #5d6876; }
 .recorded { font-size: 1.05rem; font-variant-numeric: tabular-nums; }
-.real { padding: 0 0.25rem; border-radius: 3px; font-size: 0.7rem; color: #5d6876; }
-.real.adrift { color: #5b2ea6; background: #e9defa; font-weight: 600; }
-.real.bare { color: #fff; background: #c23a32; }
 
-@container (width < 7.6rem) { .code:has(+ .real) { display: none; } }
+@container (width < 7.6rem) { .code:has(+ :global(.real)) { display: none; } }
 
 .tags { position: absolute; inset: -0.25rem -0.15rem auto; z-index: 1; display: flex; }
 .tag { display: flex; align-items: center; gap: 0.2rem; padding: 0 0.4rem; border-radius: 4px; font-size: 0.68rem; font-weight: 700; line-height: 1.6; white-space: nowrap; }

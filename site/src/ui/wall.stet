@@ -1,20 +1,12 @@
-// The wall of bins, as the records have it. With the real shelves shown, phantom stock fades out.
+// The wall of bins, as the records have it.
 import icons { Icon }
 import ../catalogue { Aisle, Fitting }
-import ../office/card { reorder_point }
 import ../office/watch { Concern }
 import ../season/advice
-import ./fitting_picture { FittingPicture }
 import ./peek_switch { PeekSwitch }
+import ./pile { Pile, RealCount }
 import ./session
 import ./words
-
-const fullest_pile = 5
-
-// How many pictures stand for this much stock. Only an empty bin has none.
-fn pile_size(fitting: Fitting, units: Int) -> Int {
-  (units * fullest_pile).ceil_div(reorder_point(fitting) + fitting.carton).clamp(0, fullest_pile)
-}
 
 table tag(concern: Concern) -> Str? {
   :silent     => "Silent"
@@ -62,11 +54,7 @@ view BinFront(fitting: Fitting) {
         <span class="tag coming"><Icon name={icons.truck}/>"+{@bin.card.on_order()}"</span>
       }
     </span>
-    <Pile
-      fitting={fitting}
-      recorded={@bin.card.recorded}
-      solid={if session.shows_shelves { @bin.shelf } else { @bin.card.recorded }}
-    />
+    <Pile bin={@bin}/>
     if @bin.card.ledger.last() is some(entry)
         and entry.movement == :sale
         and entry.hour == session.now - 1 {
@@ -75,27 +63,8 @@ view BinFront(fitting: Fitting) {
     <span class="front">
       <span class="name">{fitting.label}</span>
       <span class="code">{fitting.bin_code()}</span>
-      if session.shows_shelves {
-        <span
-          class="real"
-          class.adrift={@bin.shelf != @bin.card.recorded}
-          class.bare={@bin.is_secretly_empty()}
-        >
-          "{@bin.shelf} real"
-        </span>
-      }
+      if session.shows_shelves { <RealCount bin={@bin}/> }
       <b class="recorded">"{@bin.card.recorded}"</b>
     </span>
   </button>
-}
-
-view Pile(fitting: Fitting, recorded: Int, solid: Int) {
-  <span class="pile">
-    for place in 0..pile_size(fitting, max(recorded, solid)) {
-      <FittingPicture
-        fitting={fitting}
-        class={if place < pile_size(fitting, solid) { "piece" } else { "piece phantom" }}
-      />
-    }
-  </span>
 }

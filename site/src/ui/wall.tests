@@ -1,7 +1,6 @@
 import test_tabs { css, open_tab }
+import ../floor/peek
 import ../season/season { Season }
-
-expect [-3, 0, 1, 26, 900].map(units => pile_size(:flux, units)) == [0, 0, 1, 5, 5]
 
 test "the wall shows the records, and the real shelves only for a peek" with test_tabs {
   bins = Season.at_handover(4).branch.bins
@@ -9,7 +8,7 @@ test "the wall shows the records, and the real shelves only for a peek" with tes
   expect tab.texts(css(".bin .recorded")) == bins.map(bin => "{bin.card.recorded}")
   expect tab.count(css(".bin .real")) == 0 and tab.count(css(".phantom")) == 0
   tab.click("Peek at the real shelves")
-  expect tab.texts(css(".bin .real")) == bins.map(bin => "{bin.shelf} real")
+  expect tab.texts(css(".bin .real")) == bins.map(bin => "{peek.shelf(bin)} real")
   expect tab.count(css(".bare")) == 2 and tab.count(css(".phantom")) > 0
 }
 

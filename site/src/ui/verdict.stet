@@ -1,0 +1,31 @@
+// What the watch makes of one bin, for its sheet. The sheet may peek at the shelf, and this may
+// not.
+import ../catalogue { Fitting }
+import ../season/advice
+import ./session
+import ./words
+
+pub view Verdict(fitting: Fitting) {
+  live card = session.season.branch.bin(fitting).card
+  live reading = advice.reading(session.season, fitting)
+
+  <p id="verdict">
+    <span class="badge" class.warning={@reading.concern.is_flagged}>{@reading.concern.label}</span>
+    " {words.reason(@reading)} {words.coming(@card)}"
+  </p>
+}
+
+// Shades the hours of a silence on the bin's chart, from `top` units down to `bottom`.
+pub view Silence(fitting: Fitting, top: Int, bottom: Int, ...rect) {
+  live reading = advice.reading(session.season, fitting)
+
+  if @reading.concern is :silent | :quiet {
+    <rect
+      x={session.now - @reading.silent_hours}
+      y={-top}
+      width={@reading.silent_hours}
+      height={top - bottom}
+      ...
+    />
+  }
+}
