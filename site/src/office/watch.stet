@@ -61,6 +61,19 @@ pub fn assess(card: Card, now: Int) -> Reading {
   claim (result.concern == :silent)
     == (card.recorded > 0 and result.missed_sales() >= suspicious_from)
 
+  // An impossible record is always flagged, and a bin that's known to be empty never is.
+  claim result.concern.is_flagged == (card.recorded < 0 or result.concern == :silent)
+
+  // A bin isn't called silent just after a sale or a count, and no silence goes unnoticed for long.
+  claim if card.ledger.last() is some(line) and line.hour >= now - calendar.hours_a_day {
+    result.concern != :silent
+  }
+
+  claim if card.recorded > 0
+      and every line in card.ledger { line.hour <= now - 3 * calendar.hours_a_day } {
+    result.concern.is_flagged
+  }
+
   hours = silent_hours(card, now)
   Reading {
     fitting: card.fitting,
@@ -92,6 +105,12 @@ fn ranked(cards: [Card], now: Int) -> List<Reading> {
 
 pub fn suggest(cards: [Card], now: Int) -> List<Reading> {
   claim result == ranked(cards, now)[..min(cards.size, most_suggestions)]
+
+  // A flagged bin is only left off a list that's full of flagged bins.
+  claim result.count(it => it.concern.is_flagged) == min(
+    most_suggestions,
+    cards.map(card => assess(card, now)).count(it => it.concern.is_flagged),
+  )
 
   var readings = ranked(cards, now)
   readings.truncate(most_suggestions)

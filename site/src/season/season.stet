@@ -150,6 +150,11 @@ fn Season.begin_hour(edit self, hour: Int) {
 pub fn Season.run_until(edit self, hour: Int) {
   claim @now() == max(old @now(), min(hour, @script.visits.size))
   claim @decisions == old @decisions
+  claim if calendar.day_of(@now()) == calendar.day_of(old @now()) {
+    @suggestions == old @suggestions
+  } else if calendar.is_morning(@now()) and not @is_over() {
+    @suggestions == @branch.suggestions(@now())
+  }
 
   while @now() < hour and not @is_over() { @advance() }
 }

@@ -95,6 +95,9 @@ pub fn set_on_flag(chosen: OnFlag) {
 }
 
 pub fn order(errand: Errand, fitting: Fitting) {
+  // One press asks for that errand, once, and for no other.
+  claim Season.order(errand: errand, fitting: fitting) called and Season.order.calls.size == 1
+
   @season.order(errand, fitting) catch reason { toasts.show(words.refusal(reason), kind: :warning) }
 
   save()
