@@ -13,8 +13,9 @@ limits site
   only site/src/floor/stockroom, site/src/season/advice, site/src/ui/guide, site/src/ui/words may use site/src/office/watch.stet
   only site/src/ui/book_rows may use site/src/season/credit.stet
   only site/src/ui/books may use site/src/ui/book_rows.stet
+  // Whatever is added to the floor is closed to the page, so a new method can't leak a shelf.
+  only site/src/floor/, site/src/season/season may use site/src/floor/ except site/src/floor/peek.stet, site/src/floor/stockroom.Stockroom.bin, site/src/floor/bin.Bin.recorded_history
   // A count or a sale would give a shelf away even on a copy, so few files may make one.
-  only site/src/season/season may use site/src/floor/stockroom.Stockroom.count, site/src/floor/stockroom.Stockroom.serve
   only site/src/season/diary, site/src/season/routine, site/src/ui/session may use site/src/season/season.Season.order, site/src/season/season.Season.advance, site/src/season/season.Season.run_until, site/src/season/routine.Routine.do_rounds, site/src/season/diary.Diary.replay
 
 ui site/

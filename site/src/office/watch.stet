@@ -4,7 +4,7 @@
 // falls to its reorder point. The only sign is a silence that's too long for that fitting.
 import ../calendar
 import ../catalogue { Fitting }
-import ./card { Card }
+import ./card { Card, van_hours }
 
 pub const most_suggestions = 3
 
@@ -120,6 +120,12 @@ pub fn suggest(cards: [Card], now: Int) -> List<Reading> {
 // A transfer is worth its fee if the record shows less than half a day's sales, and nothing is due
 // for a day or more.
 pub fn needs_transfer(card: Card, now: Int) -> Bool {
+  // A bin that's known to be empty isn't left with nothing coming, and no van races a delivery.
+  claim if card.recorded <= 0 and card.awaited.is_empty() { result }
+  claim if result {
+    every order in card.awaited { order.due > now + van_hours }
+  }
+
   is_nearly_out = card.recorded * 2 * calendar.days_a_week < card.fitting.weekly_units
   is_nearly_out and card.awaited.all(order => order.due >= now + calendar.hours_a_day)
 }

@@ -11,6 +11,10 @@ pub fn reading(season: Season, fitting: Fitting) -> Reading {
 
 // The flagged bins on the day's list.
 pub fn to_count(season: Season) -> List<Fitting> {
+  claim every listed in season.suggestions {
+    if listed.concern.is_flagged { result.has(listed.fitting) }
+  }
+
   season.suggestions.filter(it => it.concern.is_flagged).map(it => it.fitting)
 }
 
