@@ -98,6 +98,9 @@ fn Stockroom.missing_essentials(self, visit: Visit) -> List<Fitting> {
 fn Stockroom.ring_up(edit self, hour: Int, visit: Visit) -> Outcome {
   claim @has_served(old self, hour, visit, true)
   claim result.pence == (old self).price(visit)
+  claim every fitting, _ in visit.list {
+    result.missing.has(fitting) == ((old self).supply(visit, fitting) == 0)
+  }
 
   var pence = 0, missing = List<Fitting>()
   for fitting, need in visit.list {
@@ -124,6 +127,11 @@ fn Stockroom.ring_up(edit self, hour: Int, visit: Visit) -> Outcome {
 }
 
 fn Stockroom.mispick(edit self, hour: Int, fitting: Fitting, need: Need) {
+  // A wrong pick only swaps one fitting for another, and a miscount loses at most one.
+  spec stock = (old @bins).sum(bin => bin.shelf)
+  claim 0 <= stock - @bins.sum(bin => bin.shelf) <= (if need.pick == :one_too_many { 1 } else { 0 })
+  claim if need.pick == :right { identical(self, old self) }
+
   match need.pick {
     :wrong_bin if not @lacks(fitting.neighbour(), need) => {
       @bins[Int(fitting.neighbour())].slip(hour, :taken_in_error, -need.quantity)
@@ -157,9 +165,9 @@ pub fn Stockroom.send_van(edit self, hour: Int, fitting: Fitting) {
 
 pub fn Stockroom.reorder(edit self, hour: Int) {
   // No shortage is overlooked, and a bin whose shortage is already on order is left alone.
-  claim every i in 0..@bins.size { not @bins[i].card.is_short() }
-  claim every i in 0..@bins.size {
-    if not (old @bins)[i].card.is_short() { identical(@bins[i], (old @bins)[i]) }
+  claim every bin in @bins { bin.card.shortage(bin.card.awaited) <= 0 }
+  claim every i, before in old @bins {
+    if before.card.shortage(before.card.awaited) <= 0 { identical(@bins[i], before) }
   }
 
   // A bin that's short gets one order, of the fewest cartons, and no van.

@@ -69,7 +69,7 @@ spec fn units_in(orders: [Order], fitting: Fitting) -> Int {
 }
 
 // How far the record and these orders fall short of the reorder point.
-spec fn Card.shortage(self, orders: [Order]) -> Int {
+pub spec fn Card.shortage(self, orders: [Order]) -> Int {
   reorder_point(@fitting) - @recorded - units_in(orders, @fitting)
 }
 
@@ -141,6 +141,9 @@ pub fn Card.count(edit self, hour: Int, found: Int) -> Int {
 
 // Every count in the ledger, oldest first.
 pub fn Card.counts(self) -> List<Count> {
+  claim result.map(it => (it.hour, it.correction))
+    == @ledger.filter(it => it.movement == :count).map(it => (it.hour, it.change))
+
   var counts = List<Count>(), balance = 0
   for entry in @ledger {
     if entry.movement == :count {
@@ -153,6 +156,13 @@ pub fn Card.counts(self) -> List<Count> {
   counts
 }
 
+// Whether an order's line in the order book says truly when and why it was placed.
+spec fn Card.is_noted_on(self, order: Order, earlier: [Order], hour: Int) -> Bool {
+  order.placed == hour
+    and order.recorded == @recorded
+    and order.on_order == units_in(earlier, @fitting)
+}
+
 // Whether a review at this hour added just what it should to the `earlier` orders. That's nothing
 // unless there was a shortage, and then one order to the supplier, of the fewest cartons that cover
 // it. Every caller up to the season claims this, so that none of them can add an order of its own.
@@ -163,7 +173,7 @@ pub spec fn Card.is_reviewed(self, earlier: [Order], hour: Int) -> Bool {
   @awaited == earlier + [order]
     and order.source == :supplier
     and shortage <= order.cartons * @fitting.carton < shortage + @fitting.carton
-    and order.placed == hour
+    and @is_noted_on(order, earlier, hour)
     and order.due == hour + @fitting.lead_days * calendar.hours_a_day
 }
 
@@ -172,13 +182,12 @@ pub fn Card.reorder(edit self, hour: Int) {
   claim @is_reviewed(old @awaited, hour)
 
   // Nothing is ordered if the record and what's already on order reach the reorder point.
-  claim if old @recorded + old @on_order() >= reorder_point(@fitting) { identical(self, old self) }
+  claim if old @shortage(@awaited) <= 0 { identical(self, old self) }
 
   // Otherwise one order covers the shortage, and a carton fewer wouldn't have.
-  claim not @is_short()
-  claim if old @is_short() {
-    @awaited.size == old @awaited.size + 1
-      and @position() - @fitting.carton < reorder_point(@fitting)
+  claim @shortage(@awaited) <= 0
+  claim if old @shortage(@awaited) > 0 {
+    @awaited.size == old @awaited.size + 1 and @shortage(@awaited) + @fitting.carton > 0
   }
 
   claim @ledger == old @ledger and @fitting == old @fitting and @received == old @received
@@ -194,7 +203,7 @@ pub spec fn Card.has_new_van(self, earlier: [Order], hour: Int) -> Bool {
   @awaited == earlier + [order]
     and order.source == :van
     and order.cartons == 1
-    and order.placed == hour
+    and @is_noted_on(order, earlier, hour)
     and order.due == hour + van_hours
 }
 
@@ -204,7 +213,8 @@ pub fn Card.send_van(edit self, hour: Int) {
   claim if old @awaits_van() {
     identical(self, old self)
   } else {
-    @on_order() == old @on_order() + @fitting.carton and @has_new_van(old @awaited, hour)
+    units_in(@awaited, @fitting) == units_in(old @awaited, @fitting) + @fitting.carton
+      and @has_new_van(old @awaited, hour)
   }
 
   if not @awaits_van() { @place(:van, 1, hour, hour + van_hours) }
@@ -233,7 +243,7 @@ pub spec fn Card.has_booked_in(self, before: Card, orders: [Order], hour: Int) -
 // Books in one order that's due, at the quantity on its paperwork, and returns it.
 pub fn Card.receive(edit self, hour: Int) -> Order? {
   // The stock moves from "on order" to the record in one step, so no shortage appears between.
-  claim @position() == old @position()
+  claim @shortage(@awaited) == old @shortage(@awaited)
   claim (result is none) == (every order in old @awaited { order.due > hour })
   claim @due_after(hour) == old @due_after(hour)
   claim if result is some(order) { old @due_by(hour) == [order] + @due_by(hour) }

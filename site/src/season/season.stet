@@ -129,6 +129,10 @@ pub fn Season.advance(edit self) {
 
   claim @decisions == old @decisions and identical(@script, old @script)
 
+  // They also meet the same mistakes, whatever the manager has done.
+  claim before Stockroom.serve(_, _, wanted) { identical(wanted, (old @script).visits[old @now()]) }
+  claim before Stockroom.receive(_, _, short) { identical(short, (old @script).short_deliveries) }
+
   hour = @now()
   visit = @script.visits.get(hour) else return
   @calls.push(Call { hour, here: @branch.serve(hour, visit), twin: @twin.serve(hour, visit) })
