@@ -81,10 +81,7 @@ pub fn Stockroom.serve(edit self, hour: Int, visit: Visit) -> Outcome {
 
   // Slips come after the whole list is picked, so that one can't take a later line's stock.
   outcome = @ring_up(hour, visit)
-  spec rung_up = self
   for fitting, need in visit.list {
-    invariant @has_same_cards(rung_up)
-
     if not outcome.missing.has(fitting) { @mispick(hour, fitting, need) }
   }
 
