@@ -30,8 +30,7 @@ pub type Season {
   // These are chosen each morning, and stand for the day.
   pub readonly suggestions: List<Reading>,
 }
-  // Every count and van on the cards has been charged for, and every one charged for is on the
-  // cards.
+  // The counts and vans on the cards are exactly those that have been charged for.
   claim every errand: Errand {
     every fitting: Fitting {
       errands_run(@branch, errand, fitting)

@@ -1,5 +1,4 @@
-// What the watch makes of one bin, for its sheet. The sheet may peek at the shelf, and this may
-// not.
+// What the watch makes of one bin, for its sheet. Unlike the sheet, this may not peek.
 import ../catalogue { Fitting }
 import ../season/advice
 import ./session
