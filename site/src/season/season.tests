@@ -88,3 +88,13 @@ test "whatever the manager does, the supplier is only asked to cover a new short
     }
   }
 }
+
+test "a van that would come after the season's last plumber isn't charged for" {
+  var season = without_flux()
+  season.run_until(57)
+  season.order(:transfer, :flux)
+  season.advance()
+  expect season.order(:transfer, :solder) fails _
+  season.run_until(60)
+  expect season.calls[59].verdict() == :saved and season.decisions.size == 1
+}
