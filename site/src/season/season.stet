@@ -6,6 +6,7 @@ import ../catalogue { Fitting }
 import ../floor/script { Script }
 import ../floor/stockroom { Stockroom }
 import ../floor/visit { Outcome }
+import ../office/card { van_hours }
 import ../office/watch { Reading }
 import ./call { Call }
 
@@ -37,6 +38,10 @@ pub type Season {
         == errands_run(@script.opening, errand, fitting)
           + @decisions.count(it => it.errand == errand and it.fitting == fitting)
     }
+  }
+  // Every van that's charged for is due while there's still a plumber to serve.
+  claim every decision in @decisions {
+    if decision.errand == :transfer { decision.hour + van_hours < @script.visits.size }
   }
   // The twin has the same luck, so the two only ever differ because of a decision.
   claim if @decisions.is_empty() {
