@@ -18,7 +18,11 @@ pub fn Diary.replay(self) -> Season? {
   for decision in @decisions {
     if not season.now() <= decision.hour <= @now { return none }
     season.run_until(decision.hour)
-    season.order(decision.errand, decision.fitting) catch _ { return none }
+
+    // An older save may have a van that could never arrive, which is left out and so refunded.
+    season.order(decision.errand, decision.fitting) catch why {
+      if why != :too_late { return none }
+    }
   }
 
   season.run_until(@now)

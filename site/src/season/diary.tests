@@ -24,3 +24,11 @@ test "an impossible diary is refused" {
   expect Diary { seed: 1, now: 130, decisions: [Decision { ..count, hour: 3 }] }.replay() is none
   expect Diary { seed: 1, now: each(-1, 119, 481) }.replay() is none
 }
+
+test "an older save keeps its season, though it has a van that was sent too late" {
+  count = Decision { hour: 478, errand: :count, fitting: :flux }
+  van = Decision { hour: each(478, 479), errand: :transfer, fitting: :flux }
+  season =
+    Diary { seed: 1, now: 480, decisions: [count, van] }.replay() else panic("it was dropped")
+  expect season.decisions == [count]
+}

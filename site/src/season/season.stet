@@ -20,7 +20,7 @@ pub data Decision { hour: Int, errand: Errand, fitting: Fitting }
 pub Errand is Json
 pub Decision is Json
 
-pub type Refusal = season_over | counted_today | van_on_the_road | none_left_today
+pub type Refusal = season_over | counted_today | van_on_the_road | too_late | none_left_today
 
 pub type Season {
   pub readonly script: Frozen<Script>,
@@ -83,7 +83,10 @@ pub fn Season.at_handover(seed: Int) -> Season {
 
 // The hour that's about to begin.
 pub fn Season.now(self) -> Int { @calls.size }
-pub fn Season.is_over(self) -> Bool { @now() >= @script.visits.size }
+pub fn Season.is_over(self) -> Bool { not @lasts_until(@now()) }
+
+// Whether a plumber is still to come at this hour.
+fn Season.lasts_until(self, hour: Int) -> Bool { hour < @script.visits.size }
 
 // As an hour begins, the office books in what's due, and in the morning it then reviews every card.
 // It does nothing else, and none of that depends on a shelf.
@@ -180,7 +183,8 @@ pub fn Season.left_today(self, errand: Errand) -> Int {
 }
 
 pub fn Season.refusal(self, errand: Errand, fitting: Fitting) -> Refusal? {
-  // An errand is allowed unless the season is over, the day's are used up, or it would be a repeat.
+  // An errand is allowed unless it's too late, the day's are used up, or it would be a repeat.
+  spec done_at = @now() + (if errand == :transfer { van_hours } else { 0 })
   spec today = @decisions.filter(
     it => it.errand == errand and calendar.day_of(it.hour) == calendar.day_of(@now())
   )
@@ -189,11 +193,13 @@ pub fn Season.refusal(self, errand: Errand, fitting: Fitting) -> Refusal? {
     :transfer => any order in @branch.bin(fitting).card.awaited { order.source == :van }
   }
 
-  claim (result is none) == (not @is_over() and today.size < errand.most_a_day and not is_repeat)
+  claim (result is none)
+    == (done_at < @script.visits.size and today.size < errand.most_a_day and not is_repeat)
 
   if @is_over() { return :season_over }
   if errand == :count and @done_today(:count).has(fitting) { return :counted_today }
   if errand == :transfer and @branch.bin(fitting).card.awaits_van() { return :van_on_the_road }
+  if errand == :transfer and not @lasts_until(@now() + van_hours) { return :too_late }
   if @left_today(errand) <= 0 { :none_left_today } else { none }
 }
 

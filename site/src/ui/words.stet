@@ -57,6 +57,7 @@ pub table refusal(why: Refusal) -> Str {
   :season_over     => "The season is over"
   :counted_today   => "Counted today"
   :van_on_the_road => "Van on the road"
+  :too_late        => "Too late to arrive"
   :none_left_today => "None left today"
 }
 
