@@ -84,3 +84,12 @@ test "a suggestion says so once its bin sells again" {
   wait(1500ms)
   expect tab.texts(css("#suggestions li:nth-child(3) b")) == ["It has sold since this morning."]
 }
+
+test "the last day promises no order for next morning, and its last hours no van" {
+  tab = open_tab("/")
+  tab.store(:local, "stock-watch", `{"seed":4,"now":478}`)
+  tab.reload()
+  tab.click("Count Solder reel")
+  expect tab.texts(css("#suggestions button:disabled")) == ["Too late to arrive"]
+  expect tab.texts(css(".shortage")) == ["0 on record. Nothing is on order."]
+}
