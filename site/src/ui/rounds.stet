@@ -83,6 +83,6 @@ view Shortage(fitting: Fitting) {
 view TransferOffer(fitting: Fitting) {
   live card = session.season.branch.bin(fitting).card
 
-  <p class="note shortage">"{@card.recorded} on record. {words.coming(@card)}"</p>
+  <p class="note shortage">"{@card.recorded} on record. {words.coming(@card, session.now)}"</p>
   <ErrandButton errand={:transfer} fitting={fitting}/>
 }

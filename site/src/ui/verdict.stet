@@ -10,7 +10,7 @@ pub view Verdict(fitting: Fitting) {
 
   <p id="verdict">
     <span class="badge" class.warning={@reading.concern.is_flagged}>{@reading.concern.label}</span>
-    " {words.reason(@reading)} {words.coming(@card)}"
+    " {words.reason(@reading)} {words.coming(@card, session.now)}"
   </p>
 }
 

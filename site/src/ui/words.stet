@@ -37,9 +37,10 @@ pub fn finding(count: Count) -> Text {
   "{found}. Record corrected by {signed(count.correction)}."
 }
 
-pub fn coming(card: Card) -> Text {
+pub fn coming(card: Card, now: Int) -> Text {
+  has_next_morning = now + calendar.hours_a_day < calendar.season_end
   due = card.next_due() else {
-    return if card.is_short() {
+    return if card.is_short() and has_next_morning {
       "It will be reordered next morning."
     } else {
       "Nothing is on order."

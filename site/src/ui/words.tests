@@ -8,6 +8,6 @@ test "a short bin is promised an order next morning exactly when it then gets on
   later.run_until(morning)
   for bin in season.branch.bins.filter(it => it.card.is_short() and it.card.awaited.is_empty()) {
     is_ordered = later.branch.bin(bin.card.fitting).card.awaited.any(it => it.placed == morning)
-    expect coming(bin.card).contains("next morning") == is_ordered
+    expect coming(bin.card, season.now()).contains("next morning") == is_ordered
   }
 }
