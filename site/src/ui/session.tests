@@ -52,3 +52,15 @@ test "the season goes on when it can't be saved" {
   tab.click("Next morning")
   expect tab.texts(css("#clock")) == ["Wednesday 06:00 week 3 of 8"]
 }
+
+test "a season that another tab starts doesn't inherit this tab's peek or its deputy" {
+  one = open_tab("/")
+  other = open_tab("/")
+  one.click("Peek at the real shelves")
+  one.type("On a flagged morning", "Let my deputy act")
+  other.click("New season")
+  other.click("Start afresh")
+  expect one.count(css(".bin .real")) == 0
+  one.click("Next morning")
+  expect one.is_visible("0 counts, 0 transfers")
+}
