@@ -1,4 +1,4 @@
-import test_tabs { css, open_tab, wait }
+import test_tabs { BrowserTab, css, open_tab, wait }
 import ./steps { rescue_the_solder }
 
 with test_tabs
@@ -63,4 +63,33 @@ test "a season that another tab starts doesn't inherit this tab's peek or its de
   expect one.count(css(".bin .real")) == 0
   one.click("Next morning")
   expect one.is_visible("0 counts, 0 transfers")
+}
+
+fn start_over(tab: BrowserTab, button: Str) {
+  tab.click(button)
+  if tab.is_visible("Start afresh") { tab.click("Start afresh") }
+}
+
+test "however a season starts, and in whichever tab, it looks as it would in a new one" {
+  set_time_limit(120s)
+  (hour, button) =
+    each((120, "New season"), (468, "Start a new season"), (468, "Try this one again"))
+  tab = open_tab("/")
+  tab.store(:local, "stock-watch", "\{\"seed\":4,\"now\":{hour}}")
+  tab.type("On a flagged morning", "Let my deputy act")
+  tab.click("Peek at the real shelves")
+  tab.click("Next morning")
+  start_over(if each(true, false) { tab } else { open_tab("/") }, button)
+  fresh = open_tab("/")
+  expect tab.screen() == fresh.screen()
+  expect tab.value("On a flagged morning") == fresh.value("On a flagged morning")
+}
+
+test "a peek and a deputy stay while another tab plays on in the same season" {
+  one = open_tab("/")
+  one.click("Peek at the real shelves")
+  one.type("On a flagged morning", "Let my deputy act")
+  open_tab("/").click("Next morning")
+  expect one.texts(css("#clock")) == ["Tuesday 06:00 week 3 of 8"]
+  expect one.count(css(".bin .real")) == 24 and one.value("On a flagged morning") == "delegate"
 }
