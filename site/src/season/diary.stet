@@ -11,6 +11,11 @@ pub fn Diary.new(season: Season) -> Diary {
   Diary { seed: season.script.seed, now: season.now(), decisions: season.decisions }
 }
 
+// Whether this is the same season as `earlier`, played at least as far.
+pub fn Diary.follows_on_from(self, earlier: Diary) -> Bool {
+  @seed == earlier.seed and @now >= earlier.now and @decisions.starts_with(earlier.decisions)
+}
+
 // Returns none if no season could have been played this way.
 pub fn Diary.replay(self) -> Season? {
   if not handover <= @now <= season_end { return none }

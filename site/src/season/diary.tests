@@ -32,3 +32,12 @@ test "an older save keeps its season, though it has a van that was sent too late
     Diary { seed: 1, now: 480, decisions: [count, van] }.replay() else panic("it was dropped")
   expect season.decisions == [count]
 }
+
+test "a diary only follows on from one with its seed, and with no hour or decision that it lacks" {
+  count = Decision { hour: 125, errand: :count, fitting: :flux }
+  diary = Diary { seed: 1, now: 130, decisions: [count] }
+  expect diary.follows_on_from(diary) and diary.follows_on_from(Diary { seed: 1 })
+  expect not Diary { ..diary, seed: 2 }.follows_on_from(diary)
+  expect not Diary { ..diary, now: 129 }.follows_on_from(diary)
+  expect not Diary { ..diary, decisions: [] }.follows_on_from(diary)
+}

@@ -58,8 +58,16 @@ fn restored(saved: Diary) -> Season { saved.replay() else Season.at_handover(fir
 fn save() { @diary.set(Diary(@season)) }
 
 fn follow_other_tab() {
+  if not @diary.value.follows_on_from(Diary(@season)) { reset_controls() }
   @season = restored(@diary.value)
   @is_playing = false
+}
+
+// A new season mustn't give its shelves away, or have its money spent by the last one's deputy.
+fn reset_controls() {
+  @is_playing = false
+  @shows_shelves = false
+  @on_flag = :pause
 }
 
 fn pass_hour() {
@@ -120,9 +128,7 @@ pub fn skip_to_morning() {
 
 pub fn start_season(seed: Int) {
   @season = Season.at_handover(seed)
-  @is_playing = false
-  @shows_shelves = false
-  @on_flag = :pause
+  reset_controls()
   save()
 }
 
