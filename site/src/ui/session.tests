@@ -93,3 +93,14 @@ test "a peek and a deputy stay while another tab plays on in the same season" {
   expect one.texts(css("#clock")) == ["Tuesday 06:00 week 3 of 8"]
   expect one.count(css(".bin .real")) == 24 and one.value("On a flagged morning") == "delegate"
 }
+
+test "a save that can't be replayed is put aside, and the manager is told" {
+  tab = open_tab("/")
+  text = `{"seed":9,"now":500}`
+  tab.store(:local, "stock-watch", text)
+  tab.reload()
+  notices = tab.texts(css("#unread-save"))
+  tab.click("Next morning")
+  expect tab.stored(:local, "stock-watch.unread") == text
+  expect notices.size == 1 and tab.count(css("#unread-save")) == 0
+}
