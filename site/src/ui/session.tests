@@ -104,3 +104,22 @@ test "a save that can't be replayed is put aside, and the manager is told" {
   expect tab.stored(:local, "stock-watch.unread") == text
   expect notices.size == 1 and tab.count(css("#unread-save")) == 0
 }
+
+test "whatever is wrong with another tab's save, neither it nor this tab's season is lost" {
+  count = `{"hour":125,"errand":"count","fitting":"flux"}`
+  text = each(
+    "nonsense",
+    `{"seed":9,"now":119}`,
+    `{"seed":9,"now":124,"decisions":[` + count + "]}",
+    `{"seed":9,"now":130,"decisions":[` + count + "," + count + "]}",
+    `{"seed":9,"now":130,"decisions":[` + count.replace("flux", "putty") + "]}",
+  )
+  tab = rescue_the_solder()
+  tab.store(:local, "stock-watch", text)
+  expect tab.texts(css("#clock")) == ["Tuesday 06:00 week 3 of 8"]
+  expect tab.count(css("#unread-save")) == 1
+  tab.click("Next morning")
+  tab.reload()
+  expect tab.texts(css("#clock")) == ["Wednesday 06:00 week 3 of 8"]
+  expect tab.stored(:local, "stock-watch.unread") == text
+}
