@@ -21,6 +21,11 @@ view Page() {
   <div on.keydown={if @listener.press(event, keys.commands) is some(id) { keys.run_shortcut(id) }}>
     <TopBar/>
     <main>
+      if session.has_unread_save {
+        <p id="unread-save" class="alert warning" role="alert">
+          "The saved season can't be read, and may be from another version of this page. If you play on, the one below takes its place."
+        </p>
+      }
       if session.season.is_over() {
         <Report/>
         <Wall/>

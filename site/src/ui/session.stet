@@ -1,4 +1,5 @@
 // The season that's being played, and the clock that drives it.
+import json
 import storage
 import widgets/dialog
 import widgets/toasts
@@ -30,8 +31,12 @@ pub table OnFlag | label: Str {
 // What's open over the page.
 pub type Overlay = bin(Fitting) | guide
 
-live diary =
-  storage.slot("stock-watch", Diary { seed: first_seed }, on.outside_change: follow_other_tab())
+live diary = storage.slot(
+  "stock-watch",
+  Diary { seed: first_seed },
+  from_text: read_diary,
+  on.outside_change: follow_other_tab(),
+)
 
 pub var overlay: Overlay? = none
 pub var season = restored(@diary.value)
@@ -40,6 +45,7 @@ pub var pace = Pace.slow
 pub var on_flag = OnFlag.pause
 pub var shows_shelves = false
 
+pub live has_unread_save = @diary.is_unreadable
 pub live now = @season.now()
 pub live score = Score(@season, calendar.handover)
 
@@ -54,13 +60,20 @@ task run_clock {
   }
 }
 
-fn restored(saved: Diary) -> Season { saved.replay() else Season.at_handover(first_seed) }
+// A diary that can't be replayed counts as unreadable, so the slot keeps a copy of it.
+fn read_diary(text: Str) -> Diary? {
+  saved = try json.try_decode<Diary>(text)
+  if saved.replay() is none { none } else { saved }
+}
+
+fn restored(saved: Diary) -> Season { saved.replay() else panic("the slot's diary was checked") }
 fn save() { @diary.set(Diary(@season)) }
 
 fn follow_other_tab() {
+  @is_playing = false
+  if @diary.is_unreadable { return }
   if not @diary.value.follows_on_from(Diary(@season)) { reset_controls() }
   @season = restored(@diary.value)
-  @is_playing = false
 }
 
 // A new season mustn't give its shelves away, or have its money spent by the last one's deputy.
