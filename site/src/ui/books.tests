@@ -72,3 +72,10 @@ test "a transfer's line shows what the supplier was already bringing" {
   expect top_row(tab)[2..]
     == ["Urgent transfer", "0", "15", "11", "1 carton of 15", "Due Tue wk 3, 08:00"]
 }
+
+test "a sale is found by its price as it's shown" {
+  tab = rescue_the_solder()
+  tab.type(css("#books input[type=search]"), "78.60")
+  wait(1s)
+  expect tab.texts(css("#books td:last-child")) == ["£78.60"]
+}
