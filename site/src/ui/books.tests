@@ -79,3 +79,15 @@ test "a sale is found by its price as it's shown" {
   wait(1s)
   expect tab.texts(css("#books td:last-child")) == ["£78.60"]
 }
+
+test "in every book, a row is found by whatever any of its cells says" {
+  set_time_limit(120s)
+  tab = rescue_the_solder()
+  tab.click(Book.all[each(0..Book.all.size)].label)
+  row = tab.texts(css("#books tbody tr"))[0]
+  for cell in top_row(tab) {
+    tab.type(css("#books input[type=search]"), cell)
+    wait(1s)
+    expect tab.texts(css("#books tbody tr")).has(row)
+  }
+}
