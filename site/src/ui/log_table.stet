@@ -11,10 +11,27 @@ pub fn when_column(label: Str) -> Column {
   data_table.column("hour", label, width: 140, searchable: false)
 }
 
-fn number_in<T: fields.Fields>(row: T, field: Str) -> Int {
-  some(:int(number)) =
-    fields.values(row).first_where(it => it.name == field)?.value else panic("not a number")
-  number
+// A row, with its dates, prices and changes as they're drawn, for the search to read.
+data Line<T> { row: T, worded: Text }
+Line<T: fields.Fields> is fields.Fields
+
+// Returns none for a field that's shown as it is.
+fn worded(field: fields.NamedValue) -> Text? {
+  :int(number) = field.value else return none
+  match field.name {
+    "hour" => calendar.date_and_time(number)
+    "pence" => words.money(number)
+    "change" => words.signed(number)
+    else => none
+  }
+}
+
+fn line_for<T: fields.Fields + Owned + Copy>(row: T) -> Line<T> {
+  Line { row, worded: fields.values(row).filter_map(worded).join(" ") }
+}
+
+fn line_column(column: Column) -> Column {
+  Column { ..column, field: "row.{column.field}", also_shows: ["worded"] }
 }
 
 // No two rows of a log say just the same.
@@ -30,23 +47,19 @@ pub view LogTable<T: fields.Fields + Owned + Copy>(
 ) {
   var query = Query { page_size: rows_a_page }
   live table = data_table.table(
-    rows,
-    row => row_id(row),
-    columns,
+    rows.map(row => line_for(row)),
+    line => row_id(line.row),
+    columns.map(line_column),
     @query,
-    default_sort: "-hour",
+    default_sort: "-row.hour",
     on.query: @query = value,
   )
 
   if not is_compact and not rows.is_empty() { <data_table.Toolbar table={@table}/> }
   <data_table.Table table={@table} label={label} empty={empty} cards={not is_compact}>
-    view cell(row, field) {
-      match field {
-        "hour" => "{calendar.date_and_time(number_in(row, field))}"
-        "pence" => "{words.money(number_in(row, field))}"
-        "change" => "{words.signed(number_in(row, field))}"
-        else => "{@table.cell_text(row, field)}"
-      }
+    view cell(line, name) {
+      field = fields.values(line.row).first_where(it => "row.{it.name}" == name) else panic("no such field")
+      "{worded(field) else @table.cell_text(line, name)}"
     }
   </data_table.Table>
   if rows.size > rows_a_page {
