@@ -10,3 +10,10 @@ test "the chart has a block for each plumber, on the day that they came" with te
   expect tab.attribute(css("{monday} i:nth-child(8)"), "data-tip")
     == "Mon wk 3 · Lorna · Burst pipe · Saved £49.20"
 }
+
+test "a sale that either branch would have made can be looked up without a mouse" with test_tabs {
+  tab = rescue_the_solder()
+  tab.press_in("Saved sales", "end")
+  expect tab.texts(css("#books tbody tr:first-child td"))
+    == ["Mon wk 3, 17:00", "Owen · Kitchen sink", "Sold", "£45.00"]
+}
