@@ -17,3 +17,26 @@ test "a sale that either branch would have made can be looked up without a mouse
   expect tab.texts(css("#books tbody tr:first-child td"))
     == ["Mon wk 3, 17:00", "Owen · Kitchen sink", "Sold", "£45.00"]
 }
+
+test "every tip that only a mouse can reach has a row in the books" with test_tabs {
+  set_time_limit(120s)
+  tab = rescue_the_solder()
+  tips = tab.count(css("[data-tip]:not(button)"))
+  tab.press_in("Saved sales", "end")
+  var rows = List<Text>()
+  loop {
+    for cells in tab.texts(css("#books td")).chunks(4) {
+      [when, plumber, outcome, paid] = cells else continue
+      price = if paid == "£0.00" { "" } else { " {paid}" }
+      rows.push("{when.cut(',').0} · {plumber} · {outcome}{price}")
+    }
+
+    if not tab.is_visible("Next page") or tab.is_disabled("Next page") { break }
+    tab.press_in("Next page", "enter")
+  }
+
+  expect rows.size == tips
+  for row in rows {
+    expect tab.count(css("[data-tip='{row}']")) == rows.count(it => it == row)
+  }
+}
