@@ -11,6 +11,7 @@ import ../season/season { Season }
 
 pub data SavedRow { hour: Int, plumber: Text, list: Text, lacking: Text, thanks: Text, pence: Int }
 pub data LostRow { hour: Int, plumber: Text, essentials: Text, lacking: Text, pence: Int }
+pub data CallRow { hour: Int, plumber: Text, outcome: Text, pence: Int }
 pub data CountRow { hour: Int, fitting: Text, recorded: Int, found: Int, change: Int }
 
 pub data OrderRow {
@@ -26,6 +27,7 @@ pub data OrderRow {
 
 pub SavedRow is fields.Fields
 pub LostRow is fields.Fields
+pub CallRow is fields.Fields
 pub CountRow is fields.Fields
 pub OrderRow is fields.Fields
 
@@ -63,6 +65,18 @@ pub fn lost(season: Season, shows_shelves: Bool) -> List<LostRow> {
       essentials: listed(visit.list.filter((_, need) => need.is_essential)),
       lacking: if shows_shelves { labels(peek.missing(call.here)) } else { "Didn't say" },
       pence: visit.list.map((fitting, need) => need.quantity * fitting.pence).sum(),
+    }
+  })
+}
+
+pub fn calls(season: Season) -> List<CallRow> {
+  season.calls.map(call => {
+    visit = season.script.visits[call.hour]
+    CallRow {
+      hour: call.hour,
+      plumber: "{visit.plumber} · {visit.job}",
+      outcome: call.verdict().label,
+      pence: call.here.pence,
     }
   })
 }

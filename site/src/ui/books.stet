@@ -4,11 +4,12 @@ import ./book_rows
 import ./log_table { LogTable, when_column }
 import ./session
 
-table Book | label: Str    | empty: Str {
-  saved    | "Saved sales" | "None yet. Find an empty bin and refill it, and they'll appear here."
-  lost     | "Lost sales"  | "Every plumber has been served."
-  orders   | "Orders"      | "Nothing has been ordered."
-  counts   | "Count log"   | "No bin has been counted yet."
+table Book | label: Str      | empty: Str {
+  saved    | "Saved sales"   | "None yet. Find an empty bin and refill it, and they'll appear here."
+  lost     | "Lost sales"    | "Every plumber has been served."
+  orders   | "Orders"        | "Nothing has been ordered."
+  counts   | "Count log"     | "No bin has been counted yet."
+  calls    | "Every plumber" | "Nobody has called yet."
 }
 
 const saved_columns = [
@@ -47,6 +48,13 @@ const count_columns = [
   column("change", "Correction"),
 ]
 
+const call_columns = [
+  when_column("When"),
+  column("plumber", "Plumber"),
+  column("outcome", "Outcome", filter: true),
+  column("pence", "Paid"),
+]
+
 pub view Books() {
   var book = Book.saved
 
@@ -83,6 +91,12 @@ pub view Books() {
         :counts => <LogTable
           rows={book_rows.counts(session.season)}
           columns={count_columns}
+          label={@book.label}
+          empty={@book.empty}
+        />
+        :calls => <LogTable
+          rows={book_rows.calls(session.season)}
+          columns={call_columns}
           label={@book.label}
           empty={@book.empty}
         />

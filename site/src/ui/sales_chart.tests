@@ -26,7 +26,7 @@ test "every tip that only a mouse can reach has a row in the books" with test_ta
   var rows = List<Text>()
   loop {
     for cells in tab.texts(css("#books td")).chunks(4) {
-      [when, plumber, outcome, paid] = cells else continue
+      [when, plumber, outcome, paid] = cells else panic("not a plumber's row")
       price = if paid == "£0.00" { "" } else { " {paid}" }
       rows.push("{when.cut(',').0} · {plumber} · {outcome}{price}")
     }
