@@ -28,3 +28,16 @@ test "going back up the page by keyboard doesn't leave the focus under the top b
   expect tab.is_focused("Count Bottle trap")
   expect tab.bounding_box(css(":focus")).y >= tab.bounding_box(css("header.dark")).height
 }
+
+test "at any width, every control is clear of the top bar when Shift+Tab reaches it" {
+  set_time_limit(120s)
+  tab = open_tab("/")
+  tab.resize(each(360, 660, 1160), 600)
+  tab.focus("Saved sales")
+  while tab.count(css("main :focus")) == 1 {
+    expect tab.bounding_box(css(":focus")).y >= tab.bounding_box(css("header.dark")).height
+    tab.press("shift+tab")
+  }
+
+  expect tab.is_focused("How it works")
+}
