@@ -20,6 +20,9 @@ h2 { margin: 0; font-size: 1.05rem; }
 
 main { display: grid; grid-template-columns: minmax(0, 1fr); gap: 0.9rem; padding: 0.9rem var(--gutter) 3rem; }
 
+/* Whatever takes the focus is scrolled clear of the sticky top bar. */
+main * { scroll-margin-top: 8rem; }
+
 .panel { padding: 0.8rem 1rem; border: 1px solid var(--border); border-radius: var(--panel-radius); background: var(--panel); }
 .panel > header { display: flex; flex-wrap: wrap; align-items: baseline; justify-content: space-between; gap: 0.2rem 1rem; }
 .panel > header > p, .note { margin: 0; font-size: 0.82rem; line-height: 1.35; color: var(--muted-foreground); }

@@ -1,4 +1,4 @@
-import test_tabs { css, open_tab }
+import test_tabs { css, open_tab, role }
 import ./ui/steps { rescue_the_solder }
 
 with test_tabs
@@ -39,5 +39,5 @@ test "at any width, every control is clear of the top bar when Shift+Tab reaches
     tab.press("shift+tab")
   }
 
-  expect tab.is_focused("How it works")
+  expect tab.is_focused(role(:button, "How it works"))
 }

@@ -1,4 +1,4 @@
-#report { display: grid; grid-template-columns: repeat(auto-fit, minmax(min(19rem, 100%), 1fr)); gap: 1.5rem 3rem; padding: 1.5rem; outline: none; scroll-margin-top: 8rem; }
+#report { display: grid; grid-template-columns: repeat(auto-fit, minmax(min(19rem, 100%), 1fr)); gap: 1.5rem 3rem; padding: 1.5rem; outline: none; }
 
 h2 { font-size: 2.2rem; line-height: 1.1; letter-spacing: -0.02em; }
 h2 b { display: block; color: var(--saved); }
