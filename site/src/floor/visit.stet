@@ -6,7 +6,14 @@ pub type Quantity = Int where it >= 1
 // How the picker will handle one line of a list.
 pub type Pick = right | wrong_bin | one_too_many
 
-pub data Need { quantity: Quantity, is_essential: Bool = true, pick: Pick = :right }
+pub type Need {
+  pub quantity: Quantity,
+  pub is_essential: Bool = true,
+  internal pick: Pick = :right,
+}
+
+pub fn Need.new(quantity: Quantity) -> Need { Need { quantity } }
+
 pub data Visit { plumber: Text, job: Text, list: Map<Fitting, Need> }
 
 // `missing` is what the shelves couldn't supply: the extras that a buyer did without, or the

@@ -8,7 +8,7 @@ pub data Diary { seed: Int, now: Int = handover, decisions: List<Decision> = [] 
 pub Diary is Json
 
 pub fn Diary.new(season: Season) -> Diary {
-  Diary { seed: season.script.seed, now: season.now(), decisions: season.decisions }
+  Diary { seed: season.seed(), now: season.now(), decisions: season.decisions }
 }
 
 // Whether this is the same season as `earlier`, played at least as far.

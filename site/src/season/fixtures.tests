@@ -10,7 +10,7 @@ pub fn without_flux() -> Season { with_flux(Stocktake { recorded: 500, real: 0 }
 // For five days, every plumber needs a reel of solder at £21.50 and a tin of flux at £9.40. Every
 // other bin has 500, as recorded.
 pub fn with_flux(flux: Stocktake) -> Season {
-  list = Map.of([Fitting.solder, :flux], fitting => (fitting, Need { quantity: 1 }))
+  list = Map.of([Fitting.solder, :flux], fitting => (fitting, Need(1)))
   Season(Script {
     seed: 0,
     opening: Stockroom(fitting => if fitting == :flux {

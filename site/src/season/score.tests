@@ -29,7 +29,7 @@ test "a saved sale that leaves too little for a later one is charged with that l
   solder_only = Visit {
     plumber: "Bo",
     job: "Test",
-    list: Map.of([Fitting.solder], it => (it, Need { quantity: 500 })),
+    list: Map.of([Fitting.solder], it => (it, Need(500))),
   }
 
   var season = Season(Script {

@@ -5,7 +5,7 @@ import ../calendar
 import ../catalogue { Fitting }
 import ../floor/script { Script }
 import ../floor/stockroom { Stockroom }
-import ../floor/visit { Outcome }
+import ../floor/visit { Outcome, Visit }
 import ../office/card { van_hours }
 import ../office/watch { Reading }
 import ./call { Call }
@@ -23,9 +23,10 @@ pub Decision is Json
 pub type Refusal = season_over | counted_today | van_on_the_road | too_late | none_left_today
 
 pub type Season {
-  pub readonly script: Frozen<Script>,
+  // The script's mistakes and the twin's records hint at the shelves, so no view can read them.
+  internal readonly script: Frozen<Script>,
+  internal readonly twin: Stockroom,
   pub readonly branch: Stockroom,
-  pub readonly twin: Stockroom,
   pub readonly calls: List<Call> = [],
   pub readonly decisions: List<Decision> = [],
   // These are chosen each morning, and stand for the day.
@@ -80,6 +81,9 @@ pub fn Season.at_handover(seed: Int) -> Season {
   season.run_until(calendar.handover)
   season
 }
+
+pub fn Season.seed(self) -> Int { @script.seed }
+pub fn Season.visit(self, hour: Int) -> read Visit { @script.visits[hour] }
 
 // The hour that's about to begin.
 pub fn Season.now(self) -> Int { @calls.size }

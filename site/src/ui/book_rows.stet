@@ -39,7 +39,7 @@ fn listed(list: Map<Fitting, Need>) -> Text {
 
 pub fn saved(season: Season) -> List<SavedRow> {
   season.calls.filter(call => call.verdict() == :saved).map(call => {
-    visit = season.script.visits[call.hour]
+    visit = season.visit(call.hour)
     SavedRow {
       hour: call.hour,
       plumber: "{visit.plumber} · {visit.job}",
@@ -58,7 +58,7 @@ fn thanks(season: Season, call: Call) -> Text {
 
 pub fn lost(season: Season, shows_shelves: Bool) -> List<LostRow> {
   season.calls.filter(call => not call.here.is_sold).map(call => {
-    visit = season.script.visits[call.hour]
+    visit = season.visit(call.hour)
     LostRow {
       hour: call.hour,
       plumber: "{visit.plumber} · {visit.job}",
@@ -71,7 +71,7 @@ pub fn lost(season: Season, shows_shelves: Bool) -> List<LostRow> {
 
 pub fn calls(season: Season) -> List<CallRow> {
   season.calls.map(call => {
-    visit = season.script.visits[call.hour]
+    visit = season.visit(call.hour)
     CallRow {
       hour: call.hour,
       plumber: "{visit.plumber} · {visit.job}",

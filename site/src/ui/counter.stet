@@ -27,7 +27,7 @@ pub view Counter() {
 
 // A plumber doesn't say which fitting was missing, so only a peek shows that.
 view Ticket(call: Call) {
-  live visit = session.season.script.visits[call.hour]
+  live visit = session.season.visit(call.hour)
 
   <div id="ticket">
     <h2>"{@visit.plumber} · {@visit.job}"</h2>

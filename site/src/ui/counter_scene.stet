@@ -81,7 +81,7 @@ view Shop() {
 view Plumber(hour: Int) {
   // 0 is at the counter, and -1 is on the way out.
   live place = hour - (session.now - 1)
-  live looks = session.season.script.visits[hour].plumber.bytes.sum(byte => Int(byte))
+  live looks = session.season.visit(hour).plumber.bytes.sum(byte => Int(byte))
 
   <g
     class="plumber"

@@ -12,7 +12,7 @@ fn standing(routine: Routine, seed: Int) -> Standing {
 }
 
 pub view Report() {
-  live seed = session.season.script.seed
+  live seed = session.season.seed()
   live rivals = Routine.all.map(routine => standing(routine, @seed))
   live you = Standing { name: "You", detail: "This season", score: session.score, is_you: true }
   live still_empty = session.season.branch.bins.count(bin => peek.is_secretly_empty(bin))

@@ -9,7 +9,7 @@ with test_tabs
 fn plumbers_since_a_sale(fitting: Fitting) -> Int {
   season = Season.at_handover(4)
   season.calls.reversed().find_where(call => {
-    was_wanted = season.script.visits[call.hour].list.has(fitting)
+    was_wanted = season.visit(call.hour).list.has(fitting)
     was_wanted and call.here.is_sold and not peek.missing(call.here).has(fitting)
   }) else panic("it has never sold")
 }

@@ -12,7 +12,7 @@ table meaning(verdict: Verdict) -> Str {
 }
 
 fn tip(call: Call) -> Text {
-  visit = session.season.script.visits[call.hour]
+  visit = session.season.visit(call.hour)
   price = if call.here.is_sold { " {words.money(call.here.pence)}" } else { "" }
   "{calendar.date(call.hour)} · {visit.plumber} · {visit.job} · {call.verdict().label}{price}"
 }

@@ -102,6 +102,9 @@ fn begin_day() {
 }
 
 fn pause_for_flags() {
+  // A pause is advice too, so it can't learn about a shelf by trying a count or an hour on a copy.
+  claim Season.order never called and Season.advance never called
+
   flagged = advice.to_count(@season).size
   if flagged == 0 or not @is_playing { return }
   @is_playing = false
