@@ -97,6 +97,14 @@ internal fn Bin.reorder(edit self, hour: Int) {
 
 internal fn Bin.send_van(edit self, hour: Int) { @card.send_van(hour) }
 
+// Whether these orders really reached the shelf. A van's always does, and a supplier's lacks at
+// most a carton, and none unless some delivery was to be short.
+pub spec fn Bin.has_put_away(self, before: Bin, orders: [Order], short: [Int]) -> Bool {
+  lacking = before.shelf + orders.sum(it => it.cartons) * @card.fitting.carton - @shelf
+  most_short = if short.is_empty() { 0 } else { orders.count(it => it.source == :supplier) }
+  0 <= lacking <= most_short * @card.fitting.carton
+}
+
 // Puts away whatever is due. `short` says which of the supplier's deliveries lack a carton,
 // counting from one.
 internal fn Bin.receive(edit self, hour: Int, short: [Int]) {
@@ -106,11 +114,13 @@ internal fn Bin.receive(edit self, hour: Int, short: [Int]) {
   claim @card.has_booked_in(old @card, old @card.due_by(hour), hour)
   claim @card.awaited == old @card.due_after(hour)
   claim @card.has_same_errands(old @card)
+  claim @has_put_away(old self, old @card.due_by(hour), short)
 
   spec var booked: [Order] = []
   while @card.receive(hour) is some(order) {
     invariant @card.fitting == old @card.fitting and @card.has_same_errands(old @card)
     invariant @card.has_booked_in(old @card, booked, hour)
+    invariant @has_put_away(old self, booked, short)
     invariant booked + @card.due_by(hour) == old @card.due_by(hour)
     invariant @card.due_after(hour) == old @card.due_after(hour)
 

@@ -76,6 +76,13 @@ pub fn Stockroom.serve(edit self, hour: Int, visit: Visit) -> Outcome {
   // A buyer pays for just what was supplied.
   claim if result.is_sold { result.pence == (old self).price(visit) }
 
+  // Unless the picker makes a mistake, just that leaves the shelves.
+  claim if result.is_sold and every _, need in visit.list { need.pick == :right } {
+    every i, before in old @bins {
+      @bins[i].shelf == before.shelf - (old self).supply(visit, Fitting.all[i])
+    }
+  }
+
   missing = @missing_essentials(visit)
   if not missing.is_empty() { return Outcome { is_sold: false, pence: 0, missing } }
 
@@ -95,6 +102,10 @@ fn Stockroom.missing_essentials(self, visit: Visit) -> List<Fitting> {
 fn Stockroom.ring_up(edit self, hour: Int, visit: Visit) -> Outcome {
   claim @has_served(old self, hour, visit, true)
   claim result.pence == (old self).price(visit)
+  claim every i, before in old @bins {
+    @bins[i].shelf == before.shelf - (old self).supply(visit, Fitting.all[i])
+  }
+
   claim every fitting, _ in visit.list {
     result.missing.has(fitting) == ((old self).supply(visit, fitting) == 0)
   }
@@ -106,6 +117,7 @@ fn Stockroom.ring_up(edit self, hour: Int, visit: Visit) -> Outcome {
         identical(@bins[i], before)
       } else {
         @bins[i].card.has_sold(before.card, hour, (old self).supply(visit, Fitting.all[i]))
+          and @bins[i].shelf == before.shelf - (old self).supply(visit, Fitting.all[i])
       }
     }
 
@@ -179,6 +191,14 @@ pub fn Stockroom.receive(edit self, hour: Int, short_deliveries: Map<Fitting, Li
     @bins[i].card.has_booked_in(before.card, before.card.due_by(hour), hour)
       and @bins[i].card.awaited == before.card.due_after(hour)
       and @bins[i].card.has_same_errands(before.card)
+  }
+
+  claim every i, before in old @bins {
+    @bins[i].has_put_away(
+      before,
+      before.card.due_by(hour),
+      short_deliveries.get(before.card.fitting) else [],
+    )
   }
 
   for edit bin in @bins {

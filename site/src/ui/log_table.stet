@@ -58,7 +58,8 @@ pub view LogTable<T: fields.Fields + Owned + Copy>(
   if not is_compact and not rows.is_empty() { <data_table.Toolbar table={@table}/> }
   <data_table.Table table={@table} label={label} empty={empty} cards={not is_compact}>
     view cell(line, name) {
-      field = fields.values(line.row).first_where(it => "row.{it.name}" == name) else panic("no such field")
+      field = fields.values(line.row).first_where(it => "row.{it.name}" == name)
+        else panic("no such field")
       "{worded(field) else @table.cell_text(line, name)}"
     }
   </data_table.Table>
