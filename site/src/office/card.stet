@@ -144,8 +144,18 @@ pub fn Card.counts(self) -> List<Count> {
   claim result.map(it => (it.hour, it.correction))
     == @ledger.filter(it => it.movement == :count).map(it => (it.hour, it.change))
 
+  // Each gives the record as it stood just before its line.
+  claim every i, line in @ledger {
+    if line.movement == :count {
+      result[@ledger[..i].count(it => it.movement == :count)].recorded
+        == @ledger[..i].sum(it => it.change)
+    }
+  }
+
   var counts = List<Count>(), balance = 0
-  for entry in @ledger {
+  for done, entry in @ledger {
+    invariant balance == @ledger[..done].sum(it => it.change)
+
     if entry.movement == :count {
       counts.push(Count { hour: entry.hour, recorded: balance, correction: entry.change })
     }

@@ -1,11 +1,18 @@
 // All the advice that's given beside the day's list. The page and the routines take theirs from
 // here, where it's proved to ignore the shelves.
+import ../calendar
 import ../catalogue { Fitting }
 import ../office/watch { Reading }
 import ./season { Season }
 
 // What the watch makes of this bin now, for its flag on the wall and the verdict on its sheet.
 pub fn reading(season: Season, fitting: Fitting) -> Reading {
+  spec card = season.branch.bin(fitting).card
+  spec is_stalled = card.recorded > 0
+    and every line in card.ledger { line.hour <= season.now() - 3 * calendar.hours_a_day }
+  claim result.fitting == fitting
+  claim if card.recorded < 0 or is_stalled { result.concern.is_flagged }
+
   watch.assess(season.branch.bin(fitting).card, season.now())
 }
 
@@ -18,16 +25,27 @@ pub fn to_count(season: Season) -> List<Fitting> {
   season.suggestions.filter(it => it.concern.is_flagged).map(it => it.fitting)
 }
 
+spec fn has_run_out(season: Season, fitting: Fitting) -> Bool {
+  card = season.branch.bin(fitting).card
+  card.recorded <= 0 and card.awaited.is_empty()
+}
+
 fn needs_transfer(season: Season, fitting: Fitting) -> Bool {
   watch.needs_transfer(season.branch.bin(fitting).card, season.now())
 }
 
 pub fn to_transfer(season: Season) -> List<Fitting> {
+  claim every fitting in Fitting.all {
+    if has_run_out(season, fitting) { result.has(fitting) }
+  }
+
   Fitting.all.filter(it => needs_transfer(season, it))
 }
 
 // The offer stays while its van is on the road, so that no other slides under the pointer.
 pub fn offers_transfer(season: Season, fitting: Fitting) -> Bool {
+  claim if has_run_out(season, fitting) { result }
+
   season.branch.bin(fitting).card.awaits_van() or needs_transfer(season, fitting)
 }
 
@@ -37,6 +55,12 @@ fn is_running_out(season: Season, fitting: Fitting) -> Bool {
 }
 
 pub fn running_out(season: Season) -> List<Fitting> {
+  claim every fitting in Fitting.all {
+    if has_run_out(season, fitting) {
+      result.has(fitting) or any listed in season.suggestions { listed.fitting == fitting }
+    }
+  }
+
   Fitting.all.filter(it => is_running_out(season, it))
 }
 

@@ -25,6 +25,8 @@ fn number_of(calls: [Call], verdict: Verdict) -> Int {
 pub fn Score.new(season: Season, since: Size) -> Score {
   // The sales that are called saved, less the knock-on losses, are exactly the lead over the twin.
   claim result.saved - result.knock_on == result.twin_walked - result.walked
+  claim result.walked == season.calls[since..].count(call => not call.here.is_sold)
+  claim result.twin_walked == season.calls[since..].count(call => not call.twin.is_sold)
 
   // A sale is only called saved if the plumber bought here and walked away there.
   spec saved = season.calls[since..].filter(call => call.here.is_sold and not call.twin.is_sold)
