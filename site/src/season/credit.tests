@@ -1,4 +1,15 @@
 import ./fixtures { without_flux }
+import ./routine { Routine }
+
+fn played_by(routine: Routine, seed: Int) -> Season {
+  var season = Season.at_handover(seed)
+  while not season.is_over() {
+    routine.do_rounds(edit season)
+    season.run_until(season.now() + calendar.hours_a_day)
+  }
+
+  season
+}
 
 test "the van has the credit from when it arrives until the supplier could have, and then the count" {
   var season = without_flux()
@@ -16,4 +27,11 @@ test "a count has no credit if it came later, or was of a bin that the twin had 
   season.run_until(5)
   season.order(:count, :flux)
   expect decision_behind(season, season.calls[4]) is none
+}
+
+// The couplers were counted at hour 408, and none that were ordered after that came before 444.
+test "a count has no credit for a sale that was made before its order came" {
+  season = played_by(:deputy, 7)
+  expect season.calls[426].verdict() == :saved
+  expect decision_behind(season, season.calls[426])?.hour != 408
 }
