@@ -35,3 +35,18 @@ test "a count has no credit for a sale that was made before its order came" {
   expect season.calls[426].verdict() == :saved
   expect decision_behind(season, season.calls[426])?.hour != 408
 }
+
+test "whatever has the credit was really decided, and had brought stock in by the time of the sale" {
+  set_time_limit(120s)
+  season = played_by(each(Routine.rota, :deputy), each(0..10))
+  for call in season.calls.filter(it => it.verdict() == :saved) {
+    decision = decision_behind(season, call) else continue
+    expect season.decisions.has(decision)
+    brought = season.branch.bin(decision.fitting).card.received.filter(it => match decision.errand {
+      :count => it.source == :supplier and it.placed > decision.hour
+      :transfer => it.source == :van and it.placed == decision.hour
+    })
+
+    expect brought.any(it => it.due <= call.hour)
+  }
+}
