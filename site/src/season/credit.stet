@@ -30,9 +30,11 @@ fn latest_transfer(card: Card, hour: Int) -> Decision? {
   Decision { hour: order.placed, errand: :transfer, fitting: card.fitting }
 }
 
+// A count moves no stock, so it only helps once an order that was placed after it has come.
 fn largest_write_off(card: Card, hour: Int) -> Decision? {
+  order = try card.received.last_where(it => it.source == :supplier and it.due <= hour)
   count = try card.counts()
-    .filter(it => it.hour <= hour and it.correction < 0)
+    .filter(it => it.hour < order.placed and it.correction < 0)
     .min_by(it => it.correction)
   Decision { hour: count.hour, errand: :count, fitting: card.fitting }
 }

@@ -17,8 +17,9 @@ test "the van has the credit from when it arrives until the supplier could have,
   season.order(:transfer, :flux)
   season.run_until(60)
   card = season.branch.bin(:flux).card
-  expect [1, 2, 35, 36].filter_map(hour => remedy(card, hour)?.errand)
-    == [:count, :transfer, :transfer, :count]
+  expect remedy(card, 1) is none
+  expect [2, 35, 36].filter_map(hour => remedy(card, hour)?.errand)
+    == [:transfer, :transfer, :count]
 }
 
 test "a count has no credit if it came later, or was of a bin that the twin had stock in" {
@@ -29,7 +30,7 @@ test "a count has no credit if it came later, or was of a bin that the twin had 
   expect decision_behind(season, season.calls[4]) is none
 }
 
-// The couplers were counted at hour 408, and none that were ordered after that came before 444.
+// The couplers were counted at hour 408, so the supplier could bring none for that before 444.
 test "a count has no credit for a sale that was made before its order came" {
   season = played_by(:deputy, 7)
   expect season.calls[426].verdict() == :saved
