@@ -1,5 +1,8 @@
+import ../catalogue { Fitting }
+import ./diary { Diary }
 import ./fixtures { without_flux }
 import ./routine { Routine }
+import ./season { Errand }
 
 fn played_by(routine: Routine, seed: Int) -> Season {
   var season = Season.at_handover(seed)
@@ -32,7 +35,18 @@ test "a count has no credit if it came later, or was of a bin that the twin had 
 
 // The couplers were counted at hour 408, so the supplier could bring none for that before 444.
 test "a count has no credit for a sale that was made before its order came" {
-  season = played_by(:deputy, 7)
+  errands: List<(Int, Errand, Fitting)> = [
+    (120, :count, :coupler_15), (120, :count, :appliance_valve), (120, :count, :coupler_22),
+    (120, :transfer, :appliance_valve), (156, :count, :fill_valve), (156, :transfer, :fill_valve),
+    (216, :count, :coupler_15), (216, :transfer, :flux), (228, :count, :gate_valve),
+    (252, :count, :elbow_15), (252, :count, :cement), (252, :transfer, :elbow_15),
+    (252, :transfer, :cement), (264, :transfer, :gate_valve), (276, :count, :tee_15),
+    (288, :count, :cement), (360, :count, :coupler_15), (372, :count, :solder),
+    (372, :count, :flux), (408, :count, :coupler_22), (420, :count, :appliance_valve),
+    (432, :transfer, :coupler_22),
+  ]
+  decisions = errands.map(((hour, errand, fitting)) => Decision { hour, errand, fitting })
+  season = Diary { seed: 7, now: 480, decisions }.replay() else panic("it was dropped")
   expect season.calls[426].verdict() == :saved
   expect decision_behind(season, season.calls[426])?.hour != 408
 }

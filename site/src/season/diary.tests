@@ -1,4 +1,6 @@
 import ../catalogue { Fitting }
+import ../floor/peek
+import ./score { Score }
 import ./season { Errand }
 
 type Pause = Int where 0 <= it <= 40
@@ -40,4 +42,31 @@ test "a diary only follows on from one with its seed, and with no hour or decisi
   expect not Diary { ..diary, seed: 2 }.follows_on_from(diary)
   expect not Diary { ..diary, now: 129 }.follows_on_from(diary)
   expect not Diary { ..diary, decisions: [] }.follows_on_from(diary)
+}
+
+// The page wrote this, and gave the figures below, before it had leads.
+const early_save: [u8] = embed "early_save.json"
+
+test "an early save replays to the same stock, sales and score" {
+  season = json.decode<Diary>(early_save).replay() else panic("it was dropped")
+  bins = season.branch.bins
+  expect bins.map(bin => bin.card.recorded)
+    == [210, 42, 33, 32, 62, 23, 32, 11, 18, 34, 7, 9, 5, 15, 45, 16, 10, 23, 28, 11, 37, 17, 17, 2]
+  expect bins.map(bin => peek.shelf(bin))
+    == [221, 26, 30, 27, 62, 17, 37, 0, 14, 34, 8, 4, 0, 18, 38, 19, 10, 23, 29, 9, 35, 11, 16, 0]
+  expect bins.map(bin => bin.card.on_order())
+    == [0, 0, 0, 0, 0, 0, 60, 24, 30, 0, 20, 20, 20, 24, 0, 60, 20, 0, 0, 0, 0, 0, 0, 15]
+  expect season.calls.count(call => call.here.is_sold) == 439
+  expect season.calls.sum(call => call.here.pence) == 2_098_940
+  expect Score(season, handover) == Score {
+    saved: 120,
+    saved_pence: 606_960,
+    knock_on: 9,
+    knock_on_pence: 45_520,
+    walked: 30,
+    twin_walked: 141,
+    extra_takings: 638_030,
+    counts: 14,
+    transfers: 7,
+  }
 }
