@@ -1,5 +1,6 @@
 // One branch's bins, and how a plumber is served from them.
 import ../catalogue { Fitting }
+import ../office/lead { Essential, Lead, Sale, just_sold }
 import ../office/watch { Reading }
 import ./bin { Bin }
 import ./visit { Need, Outcome, Visit }
@@ -204,6 +205,17 @@ pub fn Stockroom.receive(edit self, hour: Int, short_deliveries: Map<Fitting, Li
   for edit bin in @bins {
     bin.receive(hour, short_deliveries.get(bin.card.fitting) else [])
   }
+}
+
+// What the office knows of this plumber's essentials.
+pub fn Stockroom.essentials(self, visit: Visit) -> List<Essential> {
+  visit.list
+    .filter((_, need) => need.is_essential)
+    .map((fitting, need) => Essential(@bin(fitting).card, need.quantity))
+}
+
+pub fn Stockroom.sales(self, hour: Int) -> List<Sale> {
+  @bins.filter_map(bin => just_sold(bin.card, hour))
 }
 
 pub fn Stockroom.suggestions(self, now: Int) -> List<Reading> {

@@ -12,7 +12,9 @@ pub type Need {
   internal pick: Pick = :right,
 }
 
-pub fn Need.new(quantity: Quantity) -> Need { Need { quantity } }
+pub fn Need.new(quantity: Quantity, is_essential: Bool = true) -> Need {
+  Need { quantity, is_essential }
+}
 
 pub data Visit { plumber: Text, job: Text, list: Map<Fitting, Need> }
 

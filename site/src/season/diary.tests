@@ -47,7 +47,7 @@ test "a diary only follows on from one with its seed, and with no hour or decisi
 // The page wrote this, and gave the figures below, before it had leads.
 const early_save: [u8] = embed "early_save.json"
 
-test "an early save replays to the same stock, sales and score" {
+test "an early save replays to the same stock, sales and score, and gains its leads" {
   season = json.decode<Diary>(early_save).replay() else panic("it was dropped")
   bins = season.branch.bins
   expect bins.map(bin => bin.card.recorded)
@@ -69,4 +69,6 @@ test "an early save replays to the same stock, sales and score" {
     counts: 14,
     transfers: 7,
   }
+
+  expect season.leads.count(it => it.solved_by?.hour == handover) == 8
 }

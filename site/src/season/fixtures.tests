@@ -1,6 +1,6 @@
 import ../floor/script { Script }
 import ../floor/stockroom { Stockroom, Stocktake }
-import ../floor/visit { Need, Visit }
+import ../floor/visit { Need, Quantity, Visit }
 import ./season { Season }
 import ../catalogue { Fitting }
 
@@ -19,5 +19,28 @@ pub fn with_flux(flux: Stocktake) -> Season {
       Stocktake { recorded: 500, real: 500 }
     }),
     visits: List.filled(60, Visit { plumber: "Ann", job: "Test", list }),
+  })
+}
+
+// A plumber who must have all of these.
+pub fn wanting(lines: [(Fitting, Quantity)]) -> Visit {
+  Visit { plumber: "Ann", job: "Test", list: Map.of(lines, line => (line.0, Need(line.1))) }
+}
+
+// The first plumber needs 4 lockshields and a TRV, and would like some tape, of which there's none.
+// The `later` ones follow, and then for a week they only buy flux. Every other bin has 20.
+pub fn with_lockshields(lockshields: Stocktake, later: [Visit]) -> Season {
+  var first = wanting([(:lockshield, 4), (:radiator_valve, 1)])
+  first.list[:ptfe_tape] = Need(1, is_essential: false)
+  opening = Stockroom(fitting => match fitting {
+    :lockshield => lockshields
+    :ptfe_tape => Stocktake { recorded: 0, real: 0 }
+    else => Stocktake { recorded: 20, real: 20 }
+  })
+
+  Season(Script {
+    seed: 0,
+    opening,
+    visits: [first] + later + List.filled(70, wanting([(:flux, 1)])),
   })
 }

@@ -7,6 +7,7 @@ import ../floor/script { Script }
 import ../floor/stockroom { Stockroom }
 import ../floor/visit { Outcome, Visit }
 import ../office/card { van_hours }
+import ../office/lead { Correction, Lead }
 import ../office/watch { Reading }
 import ./call { Call }
 
@@ -29,6 +30,8 @@ pub type Season {
   pub readonly branch: Stockroom,
   pub readonly calls: List<Call> = [],
   pub readonly decisions: List<Decision> = [],
+  // These are the branch's, oldest first. A view takes them from season/advice.
+  internal readonly leads: List<Lead> = [],
   // These are chosen each morning, and stand for the day.
   pub readonly suggestions: List<Reading>,
 }
@@ -146,8 +149,19 @@ pub fn Season.advance(edit self) {
 
   hour = @now()
   visit = @script.visits.get(hour) else return
-  @calls.push(Call { hour, here: @branch.serve(hour, visit), twin: @twin.serve(hour, visit) })
+  here = @branch.serve(hour, visit)
+  follow_up(edit @leads, @branch, hour, visit, here.is_sold)
+  @calls.push(Call { hour, here, twin: @twin.serve(hour, visit) })
   if not @is_over() { @begin_hour(hour + 1) }
+}
+
+// This comes before the next hour's deliveries, so that a lead goes by the records at the walk-out.
+fn follow_up(edit leads: List<Lead>, room: Stockroom, hour: Int, visit: Visit, is_sold: Bool) {
+  sales = room.sales(hour)
+  for edit earlier in leads { earlier.pass_hour(sales, hour + 1) }
+  if not is_sold and lead.open(hour, visit.plumber, room.essentials(visit)) is some(opened) {
+    leads.push(opened)
+  }
 }
 
 fn Season.begin_hour(edit self, hour: Int) {
@@ -225,12 +239,20 @@ pub fn Season.order(edit self, errand: Errand, fitting: Fitting) {
   claim @branch.differs_only_in(fitting, old @branch)
 
   // Nothing that the manager does reaches the twin, the clock or the day's list.
-  claim identical(self, Season { ..old self, branch: @branch, decisions: @decisions })
+  claim identical(self, Season {
+    ..old self,
+    branch: @branch,
+    decisions: @decisions,
+    leads: @leads,
+  })
 
   if @refusal(errand, fitting) is some(reason) { fail reason }
   hour = @now()
   match errand {
-    :count => _ = @branch.count(hour, fitting)
+    :count => {
+      count = Correction { hour, fitting, change: @branch.count(hour, fitting) }
+      for edit earlier in @leads { earlier.hear_count(count) }
+    }
     :transfer => @branch.send_van(hour, fitting)
   }
 

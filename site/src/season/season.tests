@@ -1,6 +1,7 @@
+import ../floor/peek
 import ../floor/stockroom { Stocktake }
 import ../office/card { reorder_point }
-import ./fixtures { with_flux, without_flux }
+import ./fixtures { wanting, with_flux, with_lockshields, without_flux }
 
 test "left alone, a secretly empty bin is never reordered, and every sale is lost" {
   var season = without_flux()
@@ -97,4 +98,120 @@ test "a van that would come after the season's last plumber isn't charged for" {
   expect season.order(:transfer, :solder) fails _
   season.run_until(60)
   expect season.calls[59].verdict() == :saved and season.decisions.size == 1
+}
+
+fn suspects_of(followed: Lead) -> List<Fitting> { followed.suspects.map(it => it.fitting) }
+
+test "a walk-out that the records explain opens no lead, whatever is on order" {
+  var season = with_lockshields(Stocktake { recorded: 3, real: 3 }, [wanting([(:lockshield, 4)])])
+  season.order(:transfer, :lockshield)
+
+  // The van is booked in just after the second plumber has left.
+  season.run_until(2)
+  expect season.calls.all(call => not call.here.is_sold)
+  expect season.branch.bin(:lockshield).card.recorded == 33 and season.leads == []
+}
+
+test "with just enough on record a lead opens, and suspects the essentials alone" {
+  var season = with_lockshields(Stocktake { recorded: 4, real: 3 }, [])
+  season.advance()
+  expect season.leads.map(suspects_of) == [[:lockshield, :radiator_valve]]
+}
+
+test "a sale clears a suspect unless a van came after the walk-out, even in the sale's own hour" {
+  (flux, valve) = (wanting([(:flux, 1)]), wanting([(:radiator_valve, 1)]))
+  both = wanting([(:lockshield, 4), (:radiator_valve, 1)])
+  is_second_lead = each(false, true)
+  later: List<Visit> = if is_second_lead { [flux, both, valve] } else { [flux, valve] }
+  var season = with_lockshields(Stocktake { recorded: 4, real: 3 }, later)
+  season.order(:transfer, :radiator_valve)
+  season.run_until(4)
+  expect suspects_of(season.leads[0]) == [:lockshield, :radiator_valve]
+
+  // This plumber came in the van's hour, but after it.
+  if is_second_lead { expect suspects_of(season.leads[1]) == [:lockshield] }
+}
+
+test "the first season is handed over with nine open leads and two cold ones" {
+  leads = Season.at_handover(4).leads
+  expect leads.map(it => it.state())
+    == List.filled(2, lead.State.cold) + List.filled(9, lead.State.open)
+  expect leads[..2].all(it => calendar.date(it.hour) == "Fri wk 1")
+
+  found = leads.map(it => (calendar.date_and_time(it.hour), it.plumber, suspects_of(it)))
+  expect found.has(("Mon wk 2, 13:00", "Lorna", [:solder]))
+  expect found.has(("Wed wk 2, 16:00", "Kwame", [:appliance_valve, :tee_15]))
+}
+
+// A plain model, which works a lead out afterwards by reading back through the ledgers.
+data Story { hour: Int, suspects: List<Fitting> = [], solved_by: (Int, Fitting)? = none }
+
+fn story_of(season: Season, hour: Int) -> Story? {
+  var suspects = List<Fitting>(), solutions = List<(Int, Fitting)>()
+  for fitting, need in season.visit(hour).list {
+    if not need.is_essential { continue }
+    ledger = season.branch.bin(fitting).card.ledger
+    recorded = ledger.filter(it => it.hour <= hour).sum(it => it.change)
+    if recorded < need.quantity { return none }
+
+    var is_restocked = false, is_suspect = true
+    for line in ledger.filter(it => hour < it.hour < hour + 60) {
+      if line.movement is :delivery | :transfer { is_restocked = true }
+      if line.movement == :sale and -line.change >= need.quantity and not is_restocked {
+        is_suspect = false
+      }
+
+      if line.movement == :count {
+        if is_suspect and recorded + line.change < need.quantity {
+          solutions.push((line.hour, fitting))
+        }
+
+        is_suspect = false
+      }
+    }
+
+    if is_suspect and season.now() < hour + 60 { suspects.push(fitting) }
+  }
+
+  first =
+    season.decisions.first_where(it => it.errand == :count and solutions.has((it.hour, it.fitting)))
+  if first is some(count) {
+    return Story { hour, solved_by: (count.hour, count.fitting) }
+  }
+
+  Story { hour, suspects }
+}
+
+fn expect_stories(season: Season) {
+  told = season.leads.map(it => Story {
+    hour: it.hour,
+    suspects: suspects_of(it),
+    solved_by: it.solved_by.map(count => (count.hour, count.fitting)),
+  })
+
+  expect told
+    == season.calls.filter(it => not it.here.is_sold).filter_map(it => story_of(season, it.hour))
+}
+
+test "whatever the manager does, the leads match the model, and no sale clears a bin that was short" (
+  seed: u16,
+  steps: List<(Pause, Errand, u8)>,
+) {
+  var season = Season.at_handover(seed)
+  for (pause, errand, choice) in steps {
+    season.run_until(season.now() + pause)
+
+    // A small choice falls on a suspect.
+    bins = season.leads.flat_map(suspects_of) + Fitting.all
+    fitting = bins[Int(choice) % bins.size]
+    if season.refusal(errand, fitting) is none { season.order(errand, fitting) }
+    expect_stories(season)
+
+    for recent in season.leads.filter(it => it.solved_by is none and season.now() < it.hour + 60) {
+      for short in peek.missing(season.calls[recent.hour].here) {
+        is_counted = season.branch.bin(short).card.counts().any(it => it.hour > recent.hour)
+        expect recent.points_to(short) or is_counted
+      }
+    }
+  }
 }
