@@ -23,9 +23,9 @@ test "going back up the page by keyboard doesn't leave the focus under the top b
   set_time_limit(120s)
   tab = open_tab("/")
   tab.resize(1366, 600)
-  tab.scroll_by(css("html"), 0, tab.bounding_box("Count Bottle trap").y - 10.0)
+  tab.scroll_by(css("html"), 0, tab.bounding_box("Count 32 mm bend").y - 10.0)
   tab.press_in("On a flagged morning", "shift+tab")
-  expect tab.is_focused("Count Bottle trap")
+  expect tab.is_focused("Count 32 mm bend")
   expect tab.bounding_box(css(":focus")).y >= tab.bounding_box(css("header.dark")).height
 }
 

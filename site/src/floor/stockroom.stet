@@ -218,12 +218,17 @@ pub fn Stockroom.sales(self, hour: Int) -> List<Sale> {
   @bins.filter_map(bin => just_sold(bin.card, hour))
 }
 
-pub fn Stockroom.suggestions(self, now: Int) -> List<Reading> {
-  watch.suggest(@bins.map(bin => bin.card), now)
+pub fn Stockroom.suggestions(self, leads: [Lead], now: Int) -> List<Reading> {
+  watch.suggest(@bins.map(bin => bin.card), leads, now)
 }
 
-// Two stockrooms with the same records get the same suggestions, whatever is on their shelves.
-pub proof fn suggestions_ignore_the_shelves(one: Stockroom, other: Stockroom, now: Int) {
+// Two stockrooms with the same records and leads get the same suggestions, whatever they hold.
+pub proof fn suggestions_ignore_the_shelves(
+  one: Stockroom,
+  other: Stockroom,
+  leads: [Lead],
+  now: Int,
+) {
   require every i in 0..one.bins.size { identical(one.bins[i].card, other.bins[i].card) }
-  claim one.suggestions(now) == other.suggestions(now)
+  claim one.suggestions(leads, now) == other.suggestions(leads, now)
 }

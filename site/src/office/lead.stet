@@ -81,3 +81,21 @@ pub fn Lead.hear_count(edit self, count: Correction) {
     @suspects.retain(suspect => suspect.fitting != count.fitting)
   }
 }
+
+// Suspicion is measured in parts of a point. Any number of suspects divides this exactly, so that
+// three thirds tie with two halves.
+pub const whole_point = 5_354_228_880
+
+// `latest` is the plumber of the last walk-out that points to the bin.
+pub data Suspicion { parts: Int, walk_outs: Int, latest: Text }
+
+// Returns none if no lead suspects this bin. The leads are oldest first.
+pub fn suspicion_of(fitting: Fitting, leads: [Lead]) -> Suspicion? {
+  pointing = leads.filter(it => it.points_to(fitting))
+  latest = try pointing.last()
+  Suspicion {
+    parts: pointing.sum(it => whole_point / it.suspects.size),
+    walk_outs: pointing.size,
+    latest: latest.plumber,
+  }
+}

@@ -1,10 +1,11 @@
-// The stock watch reads the cards, and says which bins are worth counting.
+// The stock watch reads the cards and the leads, and says which bins are worth counting.
 //
 // A plumber who finds a bin empty leaves nothing on the till, so the record stops moving and never
-// falls to its reorder point. The only sign is a silence that's too long for that fitting.
+// falls to its reorder point. The card's only sign is a silence that's too long for that fitting.
 import ../calendar
 import ../catalogue { Fitting }
 import ./card { Card, van_hours }
+import ./lead { Lead, Suspicion, suspicion_of }
 
 pub const most_suggestions = 3
 
@@ -14,6 +15,7 @@ pub const suspicious_from = 400
 
 // The most pressing comes first.
 pub table Concern | is_flagged: Bool | label: Str {
+  suspected       | true             | "Suspected"
   silent          | true             | "Suspiciously silent"
   below_zero      | true             | "Record below zero"
   quiet           | false            | "Going quiet"
@@ -23,11 +25,14 @@ pub table Concern | is_flagged: Bool | label: Str {
 pub data Reading {
   key fitting: Fitting,
   concern: Concern,
+  // What the concern would be if no lead pointed to the bin.
+  card_concern: Concern,
   recorded: Int,
   // One plumber comes each hour, so this is also how many have come and gone.
   silent_hours: Int,
   // Each sale or delivery since the last count was a chance for a slip.
   uncounted_moves: Int,
+  suspicion: Suspicion?,
 }
 
 pub fn Reading.missed_sales(self) -> Int { @silent_hours * @fitting.percent_buying }
@@ -56,13 +61,15 @@ fn concern(recorded: Int, missed_sales: Int) -> Concern {
   if missed_sales < suspicious_from { :quiet } else { :silent }
 }
 
-pub fn assess(card: Card, now: Int) -> Reading {
+pub fn assess(card: Card, leads: [Lead], now: Int) -> Reading {
+  spec is_suspect = any lead in leads { lead.points_to(card.fitting) }
   claim result.fitting == card.fitting
+  claim (result.concern == :suspected) == is_suspect
   claim (result.concern == :silent)
-    == (card.recorded > 0 and result.missed_sales() >= suspicious_from)
+    == (not is_suspect and card.recorded > 0 and result.missed_sales() >= suspicious_from)
 
-  // An impossible record is always flagged, and a bin that's known to be empty never is.
-  claim result.concern.is_flagged == (card.recorded < 0 or result.concern == :silent)
+  // An impossible record is always flagged, and a bin that's known to be empty only as a suspect.
+  claim result.concern.is_flagged == (is_suspect or card.recorded < 0 or result.concern == :silent)
 
   // A bin isn't called silent just after a sale or a count, and no silence goes unnoticed for long.
   claim if card.ledger.last() is some(line) and line.hour >= now - calendar.hours_a_day {
@@ -75,44 +82,54 @@ pub fn assess(card: Card, now: Int) -> Reading {
   }
 
   hours = silent_hours(card, now)
+  card_concern = concern(card.recorded, hours * card.fitting.percent_buying)
+  suspicion = suspicion_of(card.fitting, leads)
   Reading {
     fitting: card.fitting,
-    concern: concern(card.recorded, hours * card.fitting.percent_buying),
+    concern: if suspicion is none { card_concern } else { :suspected },
+    card_concern,
     recorded: card.recorded,
     silent_hours: hours,
     uncounted_moves: uncounted_moves(card),
+    suspicion,
   }
 }
 
+fn Reading.points(self) -> Int { @suspicion?.parts else 0 }
+
 fn Reading.weight(self) -> Int {
   match @concern {
-    :silent | :quiet => @missed_sales()
+    :suspected | :silent | :quiet => @missed_sales()
     :below_zero | :routine => @uncounted_moves
   }
 }
 
-// Every bin, with the one that most needs a count first.
-fn ranked(cards: [Card], now: Int) -> List<Reading> {
-  claim is_permutation(result, cards.map(card => assess(card, now)))
+// Every bin, with the one that most needs a count first. Ties keep the order of the cards.
+fn ranked(cards: [Card], leads: [Lead], now: Int) -> List<Reading> {
+  claim is_permutation(result, cards.map(card => assess(card, leads, now)))
 
   // A flagged bin never loses its place to one that isn't.
   claim every i in 1..result.size {
     if result[i].concern.is_flagged { result[i - 1].concern.is_flagged }
   }
 
-  cards.map(card => assess(card, now)).sorted_by(it => (Int(it.concern), -it.weight()))
+  in_rank_order(cards.map(card => assess(card, leads, now)))
 }
 
-pub fn suggest(cards: [Card], now: Int) -> List<Reading> {
-  claim result == ranked(cards, now)[..min(cards.size, most_suggestions)]
+pub fn in_rank_order(readings: [Reading]) -> List<Reading> {
+  readings.sorted_by(it => (Int(it.concern), -it.points(), -it.weight()))
+}
+
+pub fn suggest(cards: [Card], leads: [Lead], now: Int) -> List<Reading> {
+  claim result == ranked(cards, leads, now)[..min(cards.size, most_suggestions)]
 
   // A flagged bin is only left off a list that's full of flagged bins.
   claim result.count(it => it.concern.is_flagged) == min(
     most_suggestions,
-    cards.map(card => assess(card, now)).count(it => it.concern.is_flagged),
+    cards.map(card => assess(card, leads, now)).count(it => it.concern.is_flagged),
   )
 
-  var readings = ranked(cards, now)
+  var readings = ranked(cards, leads, now)
   readings.truncate(most_suggestions)
   readings
 }

@@ -2,8 +2,11 @@
 // here, where it's proved to ignore the shelves.
 import ../calendar
 import ../catalogue { Fitting }
+import ../office/lead { Lead }
 import ../office/watch { Reading }
 import ./season { Season }
+
+pub fn leads(season: Season) -> [Lead] { season.leads }
 
 // What the watch makes of this bin now, for its flag on the wall and the verdict on its sheet.
 pub fn reading(season: Season, fitting: Fitting) -> Reading {
@@ -13,7 +16,13 @@ pub fn reading(season: Season, fitting: Fitting) -> Reading {
   claim result.fitting == fitting
   claim if card.recorded < 0 or is_stalled { result.concern.is_flagged }
 
-  watch.assess(season.branch.bin(fitting).card, season.now())
+  watch.assess(season.branch.bin(fitting).card, season.leads, season.now())
+}
+
+// Every bin that's suspected now, with the highest-ranked first.
+pub fn suspects(season: Season) -> List<Reading> {
+  readings = Fitting.all.map(it => reading(season, it))
+  watch.in_rank_order(readings.filter(it => it.concern == :suspected))
 }
 
 // The flagged bins on the day's list.
@@ -68,6 +77,7 @@ pub fn running_out(season: Season) -> List<Fitting> {
 pub spec fn look_alike(one: Season, other: Season) -> Bool {
   one.branch.has_same_cards(other.branch)
     and one.now() == other.now()
+    and one.leads == other.leads
     and one.suggestions == other.suggestions
 }
 

@@ -44,3 +44,13 @@ pub fn with_lockshields(lockshields: Stocktake, later: [Visit]) -> Season {
     visits: [first] + later + List.filled(70, wanting([(:flux, 1)])),
   })
 }
+
+// The first season at this hour, if the manager counts her first list, sends for its two empty
+// bins, and then only lets time pass.
+pub fn after_the_first_counts(hour: Int) -> Season {
+  var season = Season.at_handover(4)
+  for fitting in [Fitting.bend_32, :solder, :isolator] { season.order(:count, fitting) }
+  for fitting in [Fitting.solder, :isolator] { season.order(:transfer, fitting) }
+  season.run_until(hour)
+  season
+}

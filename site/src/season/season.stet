@@ -68,13 +68,13 @@ spec fn errands_run(room: Stockroom, errand: Errand, fitting: Fitting) -> Int {
 }
 
 pub fn Season.new(script: Script) -> Season {
-  claim result.suggestions == result.branch.suggestions(0)
+  claim result.suggestions == result.branch.suggestions([], 0)
 
   Season {
     script: Frozen.of(script),
     branch: script.opening,
     twin: script.opening,
-    suggestions: script.opening.suggestions(0),
+    suggestions: script.opening.suggestions([], 0),
   }
 }
 
@@ -125,7 +125,7 @@ pub fn Season.advance(edit self) {
   // The day's list only ever comes from the watch, and only the clock decides when it's renewed.
   claim @suggestions
     == if calendar.is_morning(@now()) and not @is_over() {
-      @branch.suggestions(@now())
+      @branch.suggestions(@leads, @now())
     } else {
       old @suggestions
     }
@@ -172,7 +172,7 @@ fn Season.begin_hour(edit self, hour: Int) {
   if calendar.is_morning(hour) {
     @branch.reorder(hour)
     @twin.reorder(hour)
-    @suggestions = @branch.suggestions(hour)
+    @suggestions = @branch.suggestions(@leads, hour)
   }
 }
 
@@ -182,7 +182,7 @@ pub fn Season.run_until(edit self, hour: Int) {
   claim if calendar.day_of(@now()) == calendar.day_of(old @now()) {
     @suggestions == old @suggestions
   } else if calendar.is_morning(@now()) and not @is_over() {
-    @suggestions == @branch.suggestions(@now())
+    @suggestions == @branch.suggestions(@leads, @now())
   }
 
   while @now() < hour and not @is_over() { @advance() }

@@ -48,9 +48,9 @@ test "the day's list stands through a count and a delivery, and is renewed next 
   season.order(:transfer, morning_list[1].fitting)
   season.run_until(47)
   expect season.suggestions == morning_list
-  expect morning_list.map(it => it.fitting) == [:isolator, :ptfe_tape, :elbow_15]
+  expect morning_list.map(it => it.fitting) == [:solder, :flux, :isolator]
   season.advance()
-  expect season.suggestions.map(it => it.fitting) == [:elbow_15, :basin_flexi, :p_trap]
+  expect season.suggestions.map(it => it.fitting) == [:flux, :isolator, :ptfe_tape]
 }
 
 test "a day has four counts and two transfers, and no bin gets the same one twice" {

@@ -1,4 +1,5 @@
 import test_tabs { css, open_tab, wait }
+import ./steps { count_from_the_wall }
 
 with test_tabs
 
@@ -32,11 +33,7 @@ test "a count goes in the ledger and on the chart" {
 
 test "any bin can be counted on a hunch, until the day's counts run out" {
   tab = open_tab("/")
-  for fitting in Fitting.all[..4] {
-    tab.click(css("[data-bin={fitting.name}]"))
-    tab.click("Count {fitting.label}")
-    tab.click("Close")
-  }
+  for fitting in Fitting.all[..4] { count_from_the_wall(tab, fitting) }
 
   expect tab.texts(css("#suggestions button:disabled")) == List.filled(3, "None left today")
 }
@@ -49,4 +46,20 @@ test "the clock waits while a sheet is open, and then goes on" {
   tab.press("escape")
   wait(1600ms)
   expect tab.texts(css("#clock")) == ["Monday 07:00 week 3 of 8"]
+}
+
+test "a sheet says what its count found" {
+  tab = open_tab("/")
+  tab.click(css("[data-bin=bottle_trap]"))
+  tab.click("Count Bottle trap")
+  expect tab.texts(css("dialog .finding")) == ["Found 17. Record corrected by +1."]
+}
+
+test "a suspect's sheet says who points to it, until it's counted" {
+  tab = open_tab("/")
+  tab.click(css("[data-bin=appliance_valve]"))
+  expect tab.texts(css("#verdict"))
+    == ["Suspected ½ point, from 1 walk-out, Kwame's. Nothing is on order."]
+  tab.click(css("dialog [aria-label^=Count]"))
+  expect tab.texts(css("#verdict .badge")) == ["No concern"]
 }

@@ -1,5 +1,5 @@
 import test_tabs { BrowserTab, css, open_tab, wait }
-import ./steps { rescue_the_solder }
+import ./steps { count_from_the_wall, rescue_the_solder }
 
 with test_tabs
 
@@ -56,7 +56,7 @@ test "the count log starts empty, and then has each correction" {
   tab = open_tab("/")
   tab.click("Count log")
   expect tab.is_visible("No bin has been counted yet.")
-  tab.click("Count Bottle trap")
+  count_from_the_wall(tab, :bottle_trap)
   expect tab.texts(css("#books td")) == ["Mon wk 3, 06:00", "Bottle trap", "16", "17", "+1"]
 }
 

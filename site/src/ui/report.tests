@@ -22,13 +22,13 @@ test "a manager who leaves it all to the deputy ties with the deputy, and her ac
 
   sums = tab.texts(css("#report dd")).map(text => pence_in(text))
   expect sums[..5].sum() == sums[5]
-  expect sums[4] == -(14 * 400 + 7 * 1500)
+  expect sums[4] == -(27 * 400 + 9 * 1500)
   profit = words.money(sums[5])
   expect tab.texts(css("#report .name"))[..2] == ["You {profit}", "The deputy {profit}"]
 
-  // The rota's £2,213.92 is 92% of the deputy's £2,391.12.
-  expect tab.texts(css("#report .name span")) == ["£2,391.12", "£2,391.12", "£2,213.92"]
-  expect (tab.attribute(css("#report li:last-child .bar"), "style") else "").contains("92%")
+  // The rota's £2,213.92 is 82% of the deputy's £2,678.56.
+  expect tab.texts(css("#report .name span")) == ["£2,678.56", "£2,678.56", "£2,213.92"]
+  expect (tab.attribute(css("#report li:last-child .bar"), "style") else "").contains("82%")
 }
 
 test "a manager who does nothing comes last, sees the empty bins, and can try again" {

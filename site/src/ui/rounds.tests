@@ -2,6 +2,7 @@ import test_tabs { css, open_tab, wait }
 import ../catalogue { Fitting }
 import ../floor/peek
 import ../season/season { Season }
+import ./steps { count_from_the_wall }
 
 with test_tabs
 
@@ -14,25 +15,30 @@ fn plumbers_since_a_sale(fitting: Fitting) -> Int {
   }) else panic("it has never sold")
 }
 
-test "the first morning suggests three silent bins, and says why" {
+test "the first morning suggests three suspects, and says why" {
   tab = open_tab("/")
-  expect tab.texts(css("#suggestions h3")) == ["Solder reel", "Isolating valve", "Bottle trap"]
+  expect tab.texts(css("#suggestions h3")) == ["Solder reel", "Isolating valve", "32 mm bend"]
   expect [Fitting.solder, :isolator, :bottle_trap].map(plumbers_since_a_sale) == [68, 26, 36]
+  expect tab.texts(css("#suggestions .note")) == [
+    "4 points, from 5 walk-outs, the latest Ray's. None sold to the last 68 plumbers, with 15 on record. The chance of that is under 1 in 1,000.",
+    "1½ points, from 3 walk-outs, the latest Marek's. None sold to the last 26 plumbers, with 61 on record. The chance of that is under 1 in 1,000.",
+    "1½ points, from 3 walk-outs, the latest Marek's.",
+  ]
 
   // 86% of plumbers don't buy a bottle trap, and 0.86 to the power of 36 is 1 in 228.
-  expect tab.texts(css("#suggestions .note")) == [
-    "None sold to the last 68 plumbers, with 15 on record. The chance of that is under 1 in 1,000.",
-    "None sold to the last 26 plumbers, with 61 on record. The chance of that is under 1 in 1,000.",
+  tab.click(css("[data-bin=bottle_trap]"))
+  expect tab.has_text(
+    css("#verdict"),
     "None sold to the last 36 plumbers, with 16 on record. The chance of that is 1 in 228.",
-  ]
+  )
 }
 
 test "a count corrects the record, once, and an empty bin is then offered a transfer" {
   tab = open_tab("/")
   tab.double_click("Count Solder reel")
-  tab.click("Count Bottle trap")
+  tab.click("Count 32 mm bend")
   expect tab.texts(css(".finding"))
-    == ["Bin empty. Record corrected by −15.", "Found 17. Record corrected by +1."]
+    == ["Bin empty. Record corrected by −15.", "Found 58, just as recorded."]
   expect tab.texts(css("[data-bin=solder] .recorded")) == ["0"]
   expect tab.texts(css("#counts-left")) == ["2 counts left"]
   expect tab.texts(css(".shortage")) == ["0 on record. It will be reordered next morning."]
@@ -58,7 +64,7 @@ test "play pauses on a flagged morning, unless it's told to keep going" {
   tab = open_tab("/")
   tab.click("Play")
   wait(19s)
-  expect tab.has_text(css(".toast"), "Paused for 2 flagged bins")
+  expect tab.has_text(css(".toast"), "Paused for 3 flagged bins")
   wait(1m)
   expect tab.texts(css("#clock")) == ["Tuesday 06:00 week 3 of 8"]
   tab.type("On a flagged morning", "Keep playing")
@@ -89,7 +95,7 @@ test "the last day promises no order for next morning, and its last hours no van
   tab = open_tab("/")
   tab.store(:local, "stock-watch", `{"seed":4,"now":478}`)
   tab.reload()
-  tab.click("Count Solder reel")
-  expect tab.texts(css("#suggestions button:disabled")) == ["Too late to arrive"]
+  count_from_the_wall(tab, :solder)
+  expect tab.texts(css(".rounds button:disabled")) == ["Too late to arrive"]
   expect tab.texts(css(".shortage")) == ["0 on record. Nothing is on order."]
 }

@@ -1,5 +1,5 @@
 import test_tabs { css, open_tab }
-import ./steps { rescue_the_solder }
+import ./steps { count_from_the_wall, rescue_the_solder }
 
 with test_tabs
 
@@ -19,7 +19,7 @@ test "the score adds up the sales that were saved, and what it cost to save them
 
 test "counting a false alarm is a loss" {
   tab = open_tab("/")
-  tab.click("Count Bottle trap")
+  count_from_the_wall(tab, :bottle_trap)
   tab.click("Next morning")
   expect tab.texts(css(".scoreboard dt + dd")) == ["0", "5", "£4.00", "−£4.00"]
 }

@@ -33,7 +33,7 @@ test "two tabs share one season, and only one of them runs the clock" {
   one = open_tab("/")
   other = open_tab("/")
   one.click("Count Solder reel")
-  other.click("Count Bottle trap")
+  other.click("Count 32 mm bend")
   one.click("Play")
   wait(500ms)
   other.click("Play")

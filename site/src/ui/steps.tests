@@ -1,4 +1,5 @@
-import test_tabs { BrowserTab, open_tab }
+import test_tabs { BrowserTab, css, open_tab }
+import ../catalogue { Fitting }
 
 // Counts the solder and transfers some, which saves that Monday's three burst pipes. They come to
 // £49.20, £48.00 and £78.60. A cylinder change adds a £21.50 reel as an extra, and two cloakrooms
@@ -9,4 +10,10 @@ pub fn rescue_the_solder() -> BrowserTab {
   tab.click("Transfer Solder reel")
   tab.click("Next morning")
   tab
+}
+
+pub fn count_from_the_wall(tab: BrowserTab, fitting: Fitting) {
+  tab.click(css("[data-bin={fitting.name}]"))
+  tab.click(css("dialog [aria-label^=Count]"))
+  tab.click("Close")
 }

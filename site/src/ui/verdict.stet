@@ -18,7 +18,7 @@ pub view Verdict(fitting: Fitting) {
 pub view Silence(fitting: Fitting, top: Int, bottom: Int, ...rect) {
   live reading = advice.reading(session.season, fitting)
 
-  if @reading.concern is :silent | :quiet {
+  if @reading.card_concern is :silent | :quiet {
     <rect
       x={session.now - @reading.silent_hours}
       y={-top}

@@ -1,8 +1,9 @@
-// All the advice on the screen, against a plain model that's given nothing but cards.
+// All the advice on the screen, against a plain model that's given nothing but cards and leads.
 import json
 import test_tabs { BrowserTab, css, open_tab }
 import ../floor/peek
 import ../office/card { Card }
+import ../office/lead { Lead }
 import ../season/diary { Diary }
 import ../season/routine { Routine }
 import ../season/season { Errand, Season }
@@ -15,14 +16,15 @@ fn missed_sales(card: Card, now: Int) -> Int {
   (now - (ends.max() else 0)) * card.fitting.percent_buying
 }
 
-fn verdict(card: Card, now: Int) -> Text {
+fn verdict(card: Card, leads: [Lead], now: Int) -> Text {
+  if leads.any(lead => lead.suspects.any(it => it.fitting == card.fitting)) { return "Suspected" }
   if card.recorded < 0 { return "Record below zero" }
   if card.recorded > 0 and missed_sales(card, now) >= 400 { return "Suspiciously silent" }
   if card.recorded > 0 and missed_sales(card, now) >= 250 { "Going quiet" } else { "No concern" }
 }
 
-fn is_flagged(card: Card, now: Int) -> Bool {
-  verdict(card, now) is "Record below zero" | "Suspiciously silent"
+fn is_flagged(card: Card, leads: [Lead], now: Int) -> Bool {
+  verdict(card, leads, now) is "Suspected" | "Record below zero" | "Suspiciously silent"
 }
 
 fn is_offered(card: Card, now: Int) -> Bool {
@@ -39,13 +41,13 @@ type Lure =
   | unflagged_but_bare
   | below_zero
 
-fn is_lure(lure: Lure, card: Card, shelf: Int, now: Int) -> Bool {
+fn is_lure(lure: Lure, card: Card, leads: [Lead], shelf: Int, now: Int) -> Bool {
   match lure {
     :offered_with_more => is_offered(card, now) and not card.awaits_van() and shelf > card.recorded
     :offered_with_less => is_offered(card, now) and not card.awaits_van() and shelf < card.recorded
     :unoffered_but_bare => not is_offered(card, now) and shelf == 0 and card.awaited.is_empty()
-    :flagged_but_stocked => is_flagged(card, now) and shelf >= card.recorded > 0
-    :unflagged_but_bare => not is_flagged(card, now) and shelf == 0 and card.recorded > 0
+    :flagged_but_stocked => is_flagged(card, leads, now) and shelf >= card.recorded > 0
+    :unflagged_but_bare => not is_flagged(card, leads, now) and shelf == 0 and card.recorded > 0
     :below_zero => card.recorded < 0
   }
 }
@@ -56,7 +58,9 @@ fn find_lure(lure: Lure, first_seed: Int) -> (Season, Card) {
     var season = Season.at_handover(seed)
     while not season.is_over() {
       for bin in season.branch.bins {
-        if is_lure(lure, bin.card, peek.shelf(bin), season.now()) { return (season, bin.card) }
+        if is_lure(lure, bin.card, advice.leads(season), peek.shelf(bin), season.now()) {
+          return (season, bin.card)
+        }
       }
 
       if season.now() % 12 == 0 { Routine.deputy.do_rounds(edit season) }
@@ -70,13 +74,13 @@ fn find_lure(lure: Lure, first_seed: Int) -> (Season, Card) {
 fn expect_advice(tab: BrowserTab, season: Season, opened: Card) {
   (cards, now) = (season.branch.bins.map(bin => bin.card), season.now())
   expect tab.texts(css(".flagged .name"))
-    == cards.filter(it => is_flagged(it, now)).map(it => "{it.fitting.label}")
+    == cards.filter(it => is_flagged(it, advice.leads(season), now)).map(it => "{it.fitting.label}")
   expect tab.texts(css("#suggestions h3")) == season.suggestions.map(it => "{it.fitting.label}")
   expect tab.texts(css(".rounds li:has(.shortage) h3")).sorted()
     == cards.filter(it => is_offered(it, now)).map(it => "{it.fitting.label}").sorted()
 
   tab.click(css("[data-bin={opened.fitting.name}]"))
-  expect tab.texts(css("#verdict .badge")) == [verdict(opened, now)]
+  expect tab.texts(css("#verdict .badge")) == [verdict(opened, advice.leads(season), now)]
   expect tab.count(css("dialog .row button:disabled"))
     == Errand.all.count(it => season.refusal(it, opened.fitting) is not none)
   tab.click("Close")

@@ -47,6 +47,7 @@ header p { flex: 1 1 14rem; margin: 0; font-size: 0.82rem; color: #aebccb; }
 .tag { display: flex; align-items: center; gap: 0.2rem; padding: 0 0.4rem; border-radius: 4px; font-size: 0.68rem; font-weight: 700; line-height: 1.6; white-space: nowrap; }
 .concern { color: #ffe2a8; background: #5a4a26; }
 .flagged .concern { color: #2b1d00; background: var(--amber); }
+.points { position: absolute; top: 2.1rem; left: 0.2rem; z-index: 1; color: #ffe2a8; background: #0f1822d9; }
 .coming { margin-inline-start: auto; color: #0d2b47; background: #bfe0ff; }
 .coming :global(svg) { width: 0.8rem; height: 0.8rem; }
 

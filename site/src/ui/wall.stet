@@ -9,6 +9,7 @@ import ./session
 import ./words
 
 table tag(concern: Concern) -> Str? {
+  :suspected  => "Suspected"
   :silent     => "Silent"
   :below_zero => "Below zero"
   :quiet      => "Quiet"
@@ -40,20 +41,23 @@ pub view Wall() {
 
 view BinFront(fitting: Fitting) {
   live bin = session.season.branch.bin(fitting)
-  live concern = advice.reading(session.season, fitting).concern
+  live reading = advice.reading(session.season, fitting)
 
   <button
     class="plain bin"
     on.click={session.open(:bin(fitting))}
-    class.flagged={@concern.is_flagged}
+    class.flagged={@reading.concern.is_flagged}
     data-bin={fitting.name}
   >
     <span class="tags">
-      if tag(@concern) is some(word) { <span class="tag concern">{word}</span> }
+      if tag(@reading.concern) is some(word) { <span class="tag concern">{word}</span> }
       if @bin.card.on_order() > 0 {
         <span class="tag coming"><Icon name={icons.truck}/>"+{@bin.card.on_order()}"</span>
       }
     </span>
+    if @reading.suspicion is some(suspicion) {
+      <span class="tag points">{words.points(suspicion.parts)}</span>
+    }
     <Pile bin={@bin}/>
     if @bin.card.ledger.last() is some(entry)
         and entry.movement == :sale

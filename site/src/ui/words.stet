@@ -1,6 +1,7 @@
 // How figures and findings are put to the manager.
 import ../calendar
 import ../office/card { Card, Count }
+import ../office/lead { Suspicion, whole_point }
 import ../office/watch { Reading }
 import ../season/score { Score }
 import ../season/season { Refusal }
@@ -20,13 +21,44 @@ fn odds(one_in: F64) -> Text {
   if one_in > 1000.0 { "under 1 in 1,000" } else { "1 in {one_in.to_fixed(0)}" }
 }
 
+const sixths: List<Text> = ["", "⅙", "⅓", "½", "⅔", "⅚"]
+
+// No job has more than three essentials, so a share is normally a number of sixths.
+pub fn points(parts: Int) -> Text {
+  (whole, rest) = (parts / whole_point, parts % whole_point)
+  figure = if rest * 6 % whole_point == 0 {
+    (if whole > 0 { "{whole}" } else { "" }) + sixths[rest * 6 / whole_point]
+  } else {
+    (F64(parts) / F64(whole_point)).to_fixed(2)
+  }
+
+  "{figure} {if parts > whole_point { "points" } else { "point" }}"
+}
+
+pub fn walk_outs(suspicion: Suspicion) -> Text {
+  which = if suspicion.walk_outs == 1 {
+    "1 walk-out,"
+  } else {
+    "{suspicion.walk_outs} walk-outs, the latest"
+  }
+
+  "{points(suspicion.parts)}, from {which} {suspicion.latest}'s."
+}
+
+// A suspect's card is only mentioned if that's a concern too.
 pub fn reason(reading: Reading) -> Text {
-  match reading.concern {
+  suspicion = reading.suspicion else return card_reason(reading)
+  if reading.card_concern == :routine { return walk_outs(suspicion) }
+  "{walk_outs(suspicion)} {card_reason(reading)}"
+}
+
+fn card_reason(reading: Reading) -> Text {
+  match reading.card_concern {
     :silent | :quiet =>
       "None sold to the last {reading.silent_hours} plumbers, with {reading.recorded} on record. "
         + "The chance of that is {odds(reading.odds())}."
     :below_zero => "The record says {signed(reading.recorded)}, which no shelf can hold."
-    :routine =>
+    else =>
       "Handled {reading.uncounted_moves.with_noun("time", "times")} since it was last counted."
   }
 }
@@ -64,3 +96,6 @@ pub table refusal(why: Refusal) -> Str {
 
 expect money(123_405) == "£1,234.05" and money(-7) == "−£0.07" and fee(1500) == "£15"
 expect finding(Count { hour: 0, recorded: 9, correction: 0 }) == "Found 9, just as recorded."
+
+expect [4, 6, 9, 12, 18, 34, 48].map(twelfths => points(whole_point * twelfths / 12))
+  == ["⅓ point", "½ point", "0.75 point", "1 point", "1½ points", "2⅚ points", "4 points"]
