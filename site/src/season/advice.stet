@@ -8,6 +8,12 @@ import ./season { Season }
 
 pub fn leads(season: Season) -> [Lead] { season.leads }
 
+// The lead that the latest plumber opened, if any.
+pub fn new_lead(season: Season) -> read Lead? {
+  latest = try season.leads.last()
+  if latest.hour == season.now() - 1 { latest } else { none }
+}
+
 // What the watch makes of this bin now, for its flag on the wall and the verdict on its sheet.
 pub fn reading(season: Season, fitting: Fitting) -> Reading {
   spec card = season.branch.bin(fitting).card
@@ -25,13 +31,26 @@ pub fn suspects(season: Season) -> List<Reading> {
   watch.in_rank_order(readings.filter(it => it.concern == :suspected))
 }
 
-// The flagged bins on the day's list.
+fn may_count(season: Season, suspect: Reading) -> Bool {
+  season.refusal(:count, suspect.fitting) is none
+}
+
+// The highest-ranked suspect that may still be counted today.
+pub fn next_suspect(season: Season) -> Fitting? {
+  suspects(season).first_where(it => may_count(season, it))?.fitting
+}
+
+fn is_still_flagged(season: Season, listed: Reading) -> Bool {
+  listed.concern.is_flagged and reading(season, listed.fitting).concern.is_flagged
+}
+
+// The flagged bins on the day's list that are still flagged.
 pub fn to_count(season: Season) -> List<Fitting> {
   claim every listed in season.suggestions {
-    if listed.concern.is_flagged { result.has(listed.fitting) }
+    if listed.concern.is_flagged and reading(season, listed.fitting).concern.is_flagged { result.has(listed.fitting) }
   }
 
-  season.suggestions.filter(it => it.concern.is_flagged).map(it => it.fitting)
+  season.suggestions.filter(it => is_still_flagged(season, it)).map(it => it.fitting)
 }
 
 spec fn has_run_out(season: Season, fitting: Fitting) -> Bool {

@@ -4,16 +4,6 @@ import ./fixtures { without_flux }
 import ./routine { Routine }
 import ./season { Errand }
 
-fn played_by(routine: Routine, seed: Int) -> Season {
-  var season = Season.at_handover(seed)
-  while not season.is_over() {
-    routine.do_rounds(edit season)
-    season.run_until(season.now() + calendar.hours_a_day)
-  }
-
-  season
-}
-
 test "the van has the credit from when it arrives until the supplier could have, and then the count" {
   var season = without_flux()
   season.order(:count, :flux)
@@ -53,7 +43,7 @@ test "a count has no credit for a sale that was made before its order came" {
 
 test "whatever has the credit was really decided, and had brought stock in by the time of the sale" {
   set_time_limit(120s)
-  season = played_by(each(Routine.rota, :deputy), each(0..10))
+  season = each(Routine.rota, :deputy).play(each(0..10))
   for call in season.calls.filter(it => it.verdict() == :saved) {
     decision = decision_behind(season, call) else continue
     expect season.decisions.has(decision)

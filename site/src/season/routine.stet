@@ -9,7 +9,17 @@ const rota_bins_a_day = 2
 
 pub table Routine | label: Str     | detail: Str {
   rota            | "A blind rota" | "Counts two bins a day, in shelf order"
-  deputy          | "The deputy"   | "Counts the flagged bins on each morning's list"
+  deputy          | "The deputy"   | "Counts suspects, and the list's flagged bins"
+}
+
+// Does whatever is due before the next plumber. The page and the report both call this each hour.
+pub fn Routine.begin_hour(self, edit season: Season) {
+  if calendar.is_morning(season.now()) {
+    @do_rounds(edit season)
+  } else if self == :deputy and advice.new_lead(season) is not none {
+    count_suspects(edit season)
+    ask_for(edit season, :transfer, advice.to_transfer(season))
+  }
 }
 
 // Does one morning's counts, and then sends for whatever the records show to be running out.
@@ -25,11 +35,23 @@ pub fn Routine.do_rounds(self, edit season: Season) {
   }
 
   // Nor can it learn about a shelf by trying a count or an hour on a copy.
-  claim never uses Season.order except [ask_for]
+  claim never uses Season.order except [ask_for, count_suspects]
   claim never uses Season.advance
 
+  if self == :deputy { count_suspects(edit season) }
   ask_for(edit season, :count, @bins_to_count(season))
   ask_for(edit season, :transfer, advice.to_transfer(season))
+}
+
+// One count can clear other suspects or add to their points, so they're ranked afresh each time.
+fn count_suspects(edit season: Season) {
+  claim before Season.order(current, errand, fitting) {
+    errand == :count and advice.next_suspect(current) == fitting
+  }
+
+  while advice.next_suspect(season) is some(fitting) {
+    season.order(:count, fitting) catch _ { panic("the next suspect may be counted") }
+  }
 }
 
 fn Routine.bins_to_count(self, season: Season) -> List<Fitting> {
@@ -59,13 +81,15 @@ fn ask_for(edit season: Season, errand: Errand, fittings: [Fitting]) {
   }
 }
 
-// How this routine would have done in the manager's place.
-pub fn Routine.score(self, seed: Int) -> Score {
+// The whole season, with this routine in the manager's place.
+pub fn Routine.play(self, seed: Int) -> Season {
   var season = Season.at_handover(seed)
   while not season.is_over() {
-    @do_rounds(edit season)
-    season.run_until(season.now() + calendar.hours_a_day)
+    @begin_hour(edit season)
+    season.advance()
   }
 
-  Score(season, calendar.handover)
+  season
 }
+
+pub fn Routine.score(self, seed: Int) -> Score { Score(@play(seed), calendar.handover) }

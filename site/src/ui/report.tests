@@ -1,4 +1,6 @@
+import json
 import test_tabs { BrowserTab, css, open_tab, wait }
+import ../season/diary { Diary }
 
 with test_tabs
 
@@ -22,13 +24,16 @@ test "a manager who leaves it all to the deputy ties with the deputy, and her ac
 
   sums = tab.texts(css("#report dd")).map(text => pence_in(text))
   expect sums[..5].sum() == sums[5]
-  expect sums[4] == -(27 * 400 + 9 * 1500)
+  expect sums[4] == -(19 * 400 + 9 * 1500)
+  expect tab.texts(css("#report li .note")).map(it => it.cut_last(',').1 else "")
+    == [" 134 saved", " 134 saved", " 109 saved"]
+  expect tab.texts(css("#summary"))[0].starts_with("11 plumbers walked away")
   profit = words.money(sums[5])
   expect tab.texts(css("#report .name"))[..2] == ["You {profit}", "The deputy {profit}"]
 
-  // The rota's £2,213.92 is 82% of the deputy's £2,678.56.
-  expect tab.texts(css("#report .name span")) == ["£2,678.56", "£2,678.56", "£2,213.92"]
-  expect (tab.attribute(css("#report li:last-child .bar"), "style") else "").contains("82%")
+  // The rota's £2,213.92 is 78% of the deputy's £2,832.44.
+  expect tab.texts(css("#report .name span")) == ["£2,832.44", "£2,832.44", "£2,213.92"]
+  expect (tab.attribute(css("#report li:last-child .bar"), "style") else "").contains("78%")
 }
 
 test "a manager who does nothing comes last, sees the empty bins, and can try again" {
@@ -42,4 +47,19 @@ test "a manager who does nothing comes last, sees the empty bins, and can try ag
   ]
   tab.click("Try this one again")
   expect tab.screen() == first_screen
+}
+
+test "the deputy makes the same decisions under Play, under Next morning and in the report" {
+  set_time_limit(120s)
+  tab = open_tab("/")
+  tab.type("On a flagged morning", "Let my deputy act")
+  if each(true, false) {
+    tab.click("12×")
+    tab.click("Play")
+    wait(1m)
+  } else {
+    skip_days(tab, 30)
+  }
+
+  expect tab.stored(:local, "stock-watch") == json.encode(Diary(Routine.deputy.play(4)))
 }

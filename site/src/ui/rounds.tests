@@ -77,7 +77,7 @@ test "the deputy finishes today's list without repeating the manager's work" {
   tab = open_tab("/")
   tab.click("Count Solder reel")
   tab.type("On a flagged morning", "Let my deputy act")
-  expect tab.texts(css("#counts-left, #transfers-left")) == ["1 count left", "0 transfers left"]
+  expect tab.texts(css("#counts-left, #transfers-left")) == ["0 counts left", "0 transfers left"]
 }
 
 test "a suggestion says so once its bin sells again" {

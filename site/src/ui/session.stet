@@ -88,16 +88,16 @@ fn pass_hour() {
   if @season.is_over() {
     @is_playing = false
     @shows_shelves = true
-  } else if calendar.is_morning(@season.now()) {
-    begin_day()
+  } else {
+    begin_hour()
   }
 }
 
-fn begin_day() {
+fn begin_hour() {
   match @on_flag {
-    :pause => pause_for_flags()
+    :pause => if calendar.is_morning(@season.now()) { pause_for_flags() }
     :carry_on => {}
-    :delegate => Routine.deputy.do_rounds(edit @season)
+    :delegate => Routine.deputy.begin_hour(edit @season)
   }
 }
 
@@ -111,10 +111,10 @@ fn pause_for_flags() {
   toasts.show("Paused for {flagged.with_noun("flagged bin", "flagged bins")} on today's list.")
 }
 
-// The deputy starts at once, on what's left of today's list.
+// The deputy starts at once, on the suspects and what's left of today's list.
 pub fn set_on_flag(chosen: OnFlag) {
   @on_flag = chosen
-  if chosen == :delegate { begin_day() }
+  if chosen == :delegate { Routine.deputy.do_rounds(edit @season) }
   save()
 }
 
