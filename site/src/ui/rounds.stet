@@ -39,10 +39,15 @@ pub view Rounds() {
     }
     <label>
       "On a flagged morning"
-      <select value={session.on_flag} on.change={session.set_on_flag(value)}>
+      <select
+        aria-describedby="on-lead"
+        value={session.on_flag}
+        on.change={session.set_on_flag(value)}
+      >
         for choice in OnFlag.all { <option value={choice.name}>{choice.label}</option> }
       </select>
     </label>
+    <p id="on-lead" class="note">"This also applies when a lead opens."</p>
   </section>
 }
 

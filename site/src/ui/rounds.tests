@@ -1,8 +1,9 @@
 import test_tabs { css, open_tab, wait }
 import ../catalogue { Fitting }
 import ../floor/peek
+import ../season/fixtures { after_the_first_counts }
 import ../season/season { Season }
-import ./steps { count_from_the_wall }
+import ./steps { count_from_the_wall, open_season }
 
 with test_tabs
 
@@ -62,8 +63,15 @@ test "a transfer is sent once, and is on the shelf two hours later" {
 
 test "play pauses on a flagged morning, unless it's told to keep going" {
   tab = open_tab("/")
+
+  // Monday's five walk-outs each stop the clock first.
+  for _ in 0..5 {
+    tab.click("Play")
+    wait(1m)
+  }
+
   tab.click("Play")
-  wait(19s)
+  wait(2s)
   expect tab.has_text(css(".toast"), "Paused for 3 flagged bins")
   wait(1m)
   expect tab.texts(css("#clock")) == ["Tuesday 06:00 week 3 of 8"]
@@ -82,9 +90,10 @@ test "the deputy finishes today's list without repeating the manager's work" {
 
 test "a suggestion says so once its bin sells again" {
   tab = open_tab("/")
+  tab.type("On a flagged morning", "Keep playing")
   tab.click("Play")
 
-  // The sixth plumber buys a bottle trap.
+  // The sixth plumber buys 32 mm bends.
   wait(7600ms)
   expect tab.count(css("#suggestions b")) == 0
   wait(1500ms)
@@ -98,4 +107,38 @@ test "the last day promises no order for next morning, and its last hours no van
   count_from_the_wall(tab, :solder)
   expect tab.texts(css(".rounds button:disabled")) == ["Too late to arrive"]
   expect tab.texts(css(".shortage")) == ["0 on record. Nothing is on order."]
+}
+
+test "play pauses when a lead opens" {
+  tab = open_season(after_the_first_counts(240))
+  tab.click("Count 22 mm elbow")
+  tab.click("Play")
+  wait(10s)
+  expect tab.has_text(css(".toast"), "Paused for a lead. Tariq walked away")
+  wait(1m)
+  expect tab.texts(css("#clock")) == ["Monday 12:00 week 5 of 8"]
+}
+
+test "a lead in the day's last hour pauses play once, in the morning" {
+  tab = open_season(after_the_first_counts(238))
+  tab.click("Play")
+  wait(5s)
+  expect tab.texts(css("#clock")) == ["Monday 06:00 week 5 of 8"] and tab.count(css(".toast")) == 1
+}
+
+test "a walk-out that the records explain doesn't pause play" {
+  tab = open_tab("/")
+  tab.click("Count Solder reel")
+  tab.click("Count Isolating valve")
+  tab.click("Play")
+  wait(1m)
+  expect tab.texts(css("#clock, .scoreboard .lost dt + dd")) == ["Tuesday 06:00 week 3 of 8", "5"]
+}
+
+test "Next morning runs through the day's leads, even during play" {
+  tab = open_tab("/")
+  if each(false, true) { tab.click("Play") }
+  tab.click("Next morning")
+  expect tab.texts(css("#clock")) == ["Tuesday 06:00 week 3 of 8"]
+  expect not tab.screen().contains("Paused for a lead")
 }

@@ -21,7 +21,7 @@ pub table Pace | label: Str | hour: Duration {
   fast         | "12×"      | 125ms
 }
 
-// What happens on a morning whose list has a flagged bin.
+// What happens on a morning whose list has a flagged bin, and when a lead opens.
 pub table OnFlag | label: Str {
   pause          | "Pause for me"
   carry_on       | "Keep playing"
@@ -56,6 +56,7 @@ task run_clock {
   loop {
     await sleep(@pace.hour)
     pass_hour()
+    if @on_flag == :pause { pause_for_lead() }
     save()
   }
 }
@@ -109,6 +110,16 @@ fn pause_for_flags() {
   if flagged == 0 or not @is_playing { return }
   @is_playing = false
   toasts.show("Paused for {flagged.with_noun("flagged bin", "flagged bins")} on today's list.")
+}
+
+// A flagged morning or the season's end may have stopped the clock already.
+fn pause_for_lead() {
+  claim Season.order never called and Season.advance never called
+
+  if not @is_playing { return }
+  opened = advice.new_lead(@season) else return
+  @is_playing = false
+  toasts.show("Paused for a lead. {opened.plumber} walked away, though the records showed enough.")
 }
 
 // The deputy starts at once, on the suspects and what's left of today's list.

@@ -1,5 +1,8 @@
+import json
 import test_tabs { BrowserTab, css, open_tab }
 import ../catalogue { Fitting }
+import ../season/diary { Diary }
+import ../season/season { Season }
 
 // Counts the solder and transfers some, which saves that Monday's three burst pipes. They come to
 // £49.20, £48.00 and £78.60. A cylinder change adds a £21.50 reel as an extra, and two cloakrooms
@@ -16,4 +19,11 @@ pub fn count_from_the_wall(tab: BrowserTab, fitting: Fitting) {
   tab.click(css("[data-bin={fitting.name}]"))
   tab.click(css("dialog [aria-label^=Count]"))
   tab.click("Close")
+}
+
+pub fn open_season(season: Season) -> BrowserTab {
+  tab = open_tab("/")
+  tab.store(:local, "stock-watch", json.encode(Diary(season)))
+  tab.reload()
+  tab
 }

@@ -4,6 +4,7 @@ with test_tabs
 
 test "the clock runs at the chosen speed, and stands still while paused" {
   tab = open_tab("/")
+  tab.type("On a flagged morning", "Keep playing")
   wait(10s)
   expect tab.texts(css("#clock")) == ["Monday 06:00 week 3 of 8"]
   tab.click("Play")
