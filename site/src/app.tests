@@ -1,5 +1,6 @@
 import test_tabs { css, open_tab, role }
-import ./ui/steps { rescue_the_solder }
+import ./season/season { Season }
+import ./ui/steps { open_season, rescue_the_solder }
 
 with test_tabs
 
@@ -23,9 +24,9 @@ test "going back up the page by keyboard doesn't leave the focus under the top b
   set_time_limit(120s)
   tab = open_tab("/")
   tab.resize(1366, 600)
-  tab.scroll_by(css("html"), 0, tab.bounding_box("Count 32 mm bend").y - 10.0)
+  tab.scroll_by(css("html"), 0, tab.bounding_box("Count Appliance valve").y - 10.0)
   tab.press_in("On a flagged morning", "shift+tab")
-  expect tab.is_focused("Count 32 mm bend")
+  expect tab.is_focused("Count Appliance valve")
   expect tab.bounding_box(css(":focus")).y >= tab.bounding_box(css("header.dark")).height
 }
 
@@ -40,4 +41,22 @@ test "at any width, every control is clear of the top bar when Shift+Tab reaches
   }
 
   expect tab.is_focused(role(:button, "How it works"))
+}
+
+test "nineteen suspects take up little of a phone, and the last can still be counted" {
+  set_time_limit(120s)
+  var season = Season.at_handover(41)
+  season.run_until(479)
+  tab = open_season(season)
+  tab.resize(360, 800)
+  expect tab.count(css("#suspects button")) == 19
+  expect tab.bounding_box(css("#suspects")).height < 250.0
+  expect not tab.overflows_horizontally(css("html"))
+  expect not tab.overflows_horizontally(css("#suspects"))
+  for bin in season.branch.bins {
+    expect not tab.overflows_horizontally(css("[data-bin={bin.card.fitting.name}] .tags"))
+  }
+
+  tab.click(css("#suspects li:last-child button"))
+  expect tab.texts(css("#counts-left")) == ["3 counts left"]
 }

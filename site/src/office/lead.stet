@@ -56,6 +56,7 @@ pub fn Lead.state(self) -> State {
   if @suspects.is_empty() { :cold } else { :open }
 }
 
+pub fn Lead.wanted(self, fitting: Fitting) -> Bool { @essentials.any(it => it.fitting == fitting) }
 pub fn Lead.points_to(self, fitting: Fitting) -> Bool { @suspects.any(it => it.fitting == fitting) }
 
 // Returns none if the records already explain the walk-out.

@@ -31,6 +31,22 @@ pub fn suspects(season: Season) -> List<Reading> {
   watch.in_rank_order(readings.filter(it => it.concern == :suspected))
 }
 
+pub fn is_listed(season: Season, fitting: Fitting) -> Bool {
+  season.suggestions.any(it => it.fitting == fitting)
+}
+
+pub fn unlisted_suspects(season: Season) -> List<Reading> {
+  suspects(season).filter(it => not is_listed(season, it.fitting))
+}
+
+// Whether a bin on the list was a suspect this morning or since, and isn't now.
+pub fn is_let_off(season: Season, listed: Reading) -> Bool {
+  today = calendar.day_of(season.now())
+  was_suspected = listed.concern == :suspected
+    or season.leads.any(it => calendar.day_of(it.hour) == today and it.wanted(listed.fitting))
+  was_suspected and reading(season, listed.fitting).concern != :suspected
+}
+
 fn may_count(season: Season, suspect: Reading) -> Bool {
   season.refusal(:count, suspect.fitting) is none
 }
@@ -79,7 +95,7 @@ pub fn offers_transfer(season: Season, fitting: Fitting) -> Bool {
 
 // This leaves out a suggested bin, which has its offer in its own row.
 fn is_running_out(season: Season, fitting: Fitting) -> Bool {
-  offers_transfer(season, fitting) and not season.suggestions.any(it => it.fitting == fitting)
+  offers_transfer(season, fitting) and not is_listed(season, fitting)
 }
 
 pub fn running_out(season: Season) -> List<Fitting> {

@@ -12,7 +12,7 @@ table verb(errand: Errand) -> Str {
 }
 
 // While the errand can't be run, the button says why.
-pub view ErrandButton(errand: Errand, fitting: Fitting) {
+pub view ErrandButton(errand: Errand, fitting: Fitting, is_brief: Bool = false) {
   live refusal = session.season.refusal(errand, fitting)
 
   <button
@@ -24,6 +24,7 @@ pub view ErrandButton(errand: Errand, fitting: Fitting) {
     <Icon name={if errand == :count { icons.clipboard_check } else { icons.truck }}/>
     match (@refusal, errand) {
       (some(why), _) => "{words.refusal(why)}"
+      (none, :count) if is_brief => "Count · {words.fee(errand.pence)}"
       (none, :count) => "Count this bin · {words.fee(errand.pence)}"
       (none, :transfer) => "Transfer {fitting.carton} urgently · {words.fee(errand.pence)}"
     }
@@ -31,10 +32,13 @@ pub view ErrandButton(errand: Errand, fitting: Fitting) {
 }
 
 // What today's count of this bin found, if there was one.
-pub view Finding(fitting: Fitting) {
+pub view Finding(fitting: Fitting, is_named: Bool = false) {
   count = session.season.branch.bin(fitting).card.counts().last() else return
 
   if calendar.day_of(count.hour) == calendar.day_of(session.now) {
-    <p class="finding" class.bare={count.found() == 0} role="status">{words.finding(count)}</p>
+    <p class="finding" class.bare={count.found() == 0} role="status">
+      if is_named { "{fitting.label}: " }
+      {words.finding(count)}
+    </p>
   }
 }

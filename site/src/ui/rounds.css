@@ -7,6 +7,12 @@ li > div { display: flex; flex: 1; flex-wrap: wrap; align-items: center; gap: 0.
 li .note { flex-basis: 100%; }
 h3 { margin: 0; font-size: 0.95rem; }
 
+/* A long list scrolls, so that it doesn't push the transfers off a phone. */
+#suspects { gap: 0.4rem; max-height: 13rem; margin: -0.25rem; padding: 0.25rem; overflow-y: auto; }
+#suspects li { align-items: center; gap: 0.5rem; }
+#suspects li > div { gap: 0; }
+#suspects h3 { font-size: 0.88rem; }
+
 label {
   display: flex;
   align-items: center;

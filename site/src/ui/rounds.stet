@@ -9,6 +9,11 @@ import ./fitting_picture { FittingPicture }
 import ./session { OnFlag }
 import ./words
 
+live other_suspects = advice.unlisted_suspects(session.season)
+
+live others_counted =
+  session.season.done_today(:count).filter(it => not advice.is_listed(session.season, it))
+
 live running_out = advice.running_out(session.season)
 
 pub view Rounds() {
@@ -20,8 +25,19 @@ pub view Rounds() {
       </p>
     </header>
     <ul id="suggestions">
-      for reading in session.season.suggestions { <Suggestion reading={reading}/> }
+      for listed in session.season.suggestions { <Suggestion listed={listed}/> }
     </ul>
+    if not @other_suspects.is_empty() {
+      <header>
+        <h2>"Also suspected"</h2>
+        <p>{@other_suspects.size.with_noun("bin", "bins")}</p>
+      </header>
+      <ul id="suspects">
+        for reading in @other_suspects { <Suspect reading={reading}/> }
+      </ul>
+    }
+    // A count takes its suspect's row away, so what it found is said here.
+    for fitting in @others_counted { <Finding fitting={fitting} is_named={true}/> }
     <header>
       <h2>"Running out"</h2>
       <p id="transfers-left">
@@ -51,30 +67,54 @@ pub view Rounds() {
   </section>
 }
 
-view Suggestion(reading: Reading) {
-  live has_sold_today = session.season.branch.bin(reading.fitting).card.ledger.any(
+view Suggestion(listed: Reading) {
+  live has_sold_today = session.season.branch.bin(listed.fitting).card.ledger.any(
     entry => entry.movement == :sale and calendar.day_of(entry.hour) == calendar.day_of(session.now)
   )
 
   <li>
-    <FittingPicture fitting={reading.fitting} class="thumbnail"/>
+    <FittingPicture fitting={listed.fitting} class="thumbnail"/>
     <div>
-      <h3>{reading.fitting.label}</h3>
-      <span class="badge" class.warning={reading.concern.is_flagged}>
-        if reading.concern == :routine { "Routine" } else { {reading.concern.label} }
-      </span>
-      <p class="note">
-        {words.reason(reading)} if @has_sold_today { <b>" It has sold since this morning."</b> }
-      </p>
-      if session.season.done_today(:count).has(reading.fitting) {
-        <Finding fitting={reading.fitting}/>
+      <h3>{listed.fitting.label}</h3>
+      <Grounds listed={listed}>
+        if @has_sold_today { <b>" It has sold since this morning."</b> }
+      </Grounds>
+      if session.season.done_today(:count).has(listed.fitting) {
+        <Finding fitting={listed.fitting}/>
       } else {
-        <ErrandButton errand={:count} fitting={reading.fitting}/>
+        <ErrandButton errand={:count} fitting={listed.fitting}/>
       }
-      if advice.offers_transfer(session.season, reading.fitting) {
-        <TransferOffer fitting={reading.fitting}/>
+      if advice.offers_transfer(session.season, listed.fitting) {
+        <TransferOffer fitting={listed.fitting}/>
       }
     </div>
+  </li>
+}
+
+// The list stands all day, but what it says about suspicion is kept up to date.
+view Grounds(listed: Reading, children: view()) {
+  live current = advice.reading(session.season, listed.fitting)
+  live is_let_off = advice.is_let_off(session.season, listed)
+  live shown = if @is_let_off or @current.concern == :suspected { @current } else { listed }
+
+  if @is_let_off { <span class="badge">"No longer suspected"</span> }
+  if @is_let_off and not @current.concern.is_flagged {
+    <p class="note">"No open lead points to it now." children()</p>
+  } else {
+    <span class="badge" class.warning={@shown.concern.is_flagged}>
+      if @shown.concern == :routine { "Routine" } else { {@shown.concern.label} }
+    </span>
+    <p class="note">{words.reason(@shown)} children()</p>
+  }
+}
+
+view Suspect(reading: Reading) {
+  <li>
+    <div>
+      <h3>{reading.fitting.label}</h3>
+      if reading.suspicion is some(suspicion) { <p class="note">{words.walk_outs(suspicion)}</p> }
+    </div>
+    <ErrandButton errand={:count} fitting={reading.fitting} is_brief={true}/>
   </li>
 }
 

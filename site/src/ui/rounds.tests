@@ -109,7 +109,7 @@ test "the last day promises no order for next morning, and its last hours no van
   expect tab.texts(css(".shortage")) == ["0 on record. Nothing is on order."]
 }
 
-test "play pauses when a lead opens" {
+test "play pauses when a lead opens, and its suspects appear beneath the list" {
   tab = open_season(after_the_first_counts(240))
   tab.click("Count 22 mm elbow")
   tab.click("Play")
@@ -117,6 +117,8 @@ test "play pauses when a lead opens" {
   expect tab.has_text(css(".toast"), "Paused for a lead. Tariq walked away")
   wait(1m)
   expect tab.texts(css("#clock")) == ["Monday 12:00 week 5 of 8"]
+  expect tab.texts(css("#suggestions h3")) == ["22 mm tee", "22 mm elbow", "Gate valve"]
+  expect tab.texts(css("#suspects h3")) == ["Fill valve", "Flush valve"]
 }
 
 test "a lead in the day's last hour pauses play once, in the morning" {
@@ -141,4 +143,64 @@ test "Next morning runs through the day's leads, even during play" {
   tab.click("Next morning")
   expect tab.texts(css("#clock")) == ["Tuesday 06:00 week 3 of 8"]
   expect not tab.screen().contains("Paused for a lead")
+}
+
+test "the other suspects are ranked beneath the list, and leave as they're let off" {
+  tab = open_tab("/")
+  expect tab.texts(css("#suspects h3")) == ["15 mm coupler", "15 mm tee", "Appliance valve"]
+  expect tab.texts(css("#suspects .note")) == [
+    "1 point, from 2 walk-outs, the latest Ray's.",
+    "½ point, from 1 walk-out, Kwame's.",
+    "½ point, from 1 walk-out, Kwame's.",
+  ]
+  tab.click("Count Solder reel")
+  expect tab.texts(css("#suspects h3")) == ["15 mm tee", "Appliance valve"]
+}
+
+test "a double click on a suspect doesn't also count the one that takes its place" {
+  tab = open_tab("/")
+  tab.double_click("Count 15 mm tee")
+  expect tab.texts(css("#counts-left")) == ["3 counts left"]
+}
+
+test "counting an unlisted suspect says what was found, offers a van, and keeps the focus near" {
+  tab = open_season(after_the_first_counts(246))
+  tab.press_in("Count Fill valve", "enter")
+  expect tab.count(css("#suspects")) == 0
+  expect tab.texts(css(".finding")) == ["Fill valve: Found 1. Record corrected by −22."]
+  expect tab.texts(css("#running-out h3")) == ["Fill valve"]
+  expect tab.count(css(".rounds:focus-within")) == 1
+}
+
+test "a listed bin says when it's no longer suspected" {
+  tab = open_season(after_the_first_counts(240))
+  expect tab.texts(css("#suggestions .badge")) == List.filled(3, "Suspected")
+  tab.click("Count 22 mm elbow")
+  expect tab.texts(css(".finding")) == ["Found 5. Record corrected by −21."]
+  expect tab.texts(css("#suggestions .badge")) == List.filled(3, "No longer suspected")
+  expect tab.texts(css("#suggestions .note")) == List.filled(3, "No open lead points to it now.")
+}
+
+test "a bin that was listed for its silence shows a lead that opens later, and then its end" {
+  var season = Season.at_handover(5)
+  season.run_until(139)
+  tab = open_season(season)
+  place = season.suggestions.find_where(it => it.fitting == :isolator) else panic("it's unlisted")
+  row = "#suggestions li:nth-child({place + 1})"
+  expect tab.texts(css("{row} .badge")) == ["Suspiciously silent"]
+  tab.click("Play")
+  wait(2s)
+  expect tab.texts(css("{row} .badge")) == ["Suspected"]
+  expect tab.has_text(css(row), "from 1 walk-out, {season.visit(139).plumber}'s.")
+  tab.click("Count Isolating valve")
+  expect tab.texts(css("{row} .badge")) == ["No longer suspected"]
+}
+
+test "a listed bin that's let off but is still silent says both" {
+  var season = Season.at_handover(4)
+  season.run_until(478)
+  tab = open_season(season)
+  tab.click("Count Basin flexi")
+  expect tab.texts(css("#suggestions li:nth-child(2) :is(h3, .badge)"))
+    == ["Bottle trap", "No longer suspected", "Suspiciously silent"]
 }

@@ -51,6 +51,12 @@ header p { flex: 1 1 14rem; margin: 0; font-size: 0.82rem; color: #aebccb; }
 .coming { margin-inline-start: auto; color: #0d2b47; background: #bfe0ff; }
 .coming :global(svg) { width: 0.8rem; height: 0.8rem; }
 
+/* A narrow bin has to fit both of its tags. */
+@container (width < 8rem) {
+  .tag { padding-inline: 0.2rem; }
+  .concern + .coming :global(svg) { display: none; }
+}
+
 .just-sold { position: absolute; top: 1.7rem; right: 0.3rem; padding: 0 0.35rem; border-radius: 1rem; font-size: 0.78rem; font-weight: 700; color: #1b2531; background: #fff; }
 
 @media (prefers-reduced-motion: no-preference) { .just-sold { animation: lift 0.35s ease-out; } }
