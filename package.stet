@@ -7,10 +7,11 @@ limits site
   only site/src/floor/, site/src/season/, site/src/ui/ may use site/src/floor/
   only site/src/season/, site/src/ui/, site/src/app may use site/src/season/, site/src/ui/
   // No file may both give advice and read a shelf, so never put one on both of these lines.
-  only site/src/season/routine, site/src/ui/rounds, site/src/ui/session, site/src/ui/verdict, site/src/ui/wall may use site/src/season/advice.stet
+  only site/src/season/routine, site/src/ui/lead_rows, site/src/ui/rounds, site/src/ui/session, site/src/ui/verdict, site/src/ui/wall may use site/src/season/advice.stet
   only site/src/season/credit, site/src/ui/bin_sheet, site/src/ui/book_rows, site/src/ui/counter, site/src/ui/pile, site/src/ui/report, site/src/ui/stock_chart may use site/src/floor/peek.stet
   // Nor can a file get round those, by asking the watch itself or by asking a file that peeks.
   only site/src/floor/stockroom, site/src/season/advice, site/src/ui/guide, site/src/ui/words may use site/src/office/watch.stet
+  only site/src/floor/stockroom, site/src/office/watch, site/src/season/advice, site/src/season/season, site/src/ui/lead_rows, site/src/ui/words may use site/src/office/lead.stet
   only site/src/ui/book_rows may use site/src/season/credit.stet
   only site/src/ui/books may use site/src/ui/book_rows.stet
   // Whatever is added to the floor is closed to the page, so a new method can't leak a shelf.

@@ -63,7 +63,9 @@ fn is_still_flagged(season: Season, listed: Reading) -> Bool {
 // The flagged bins on the day's list that are still flagged.
 pub fn to_count(season: Season) -> List<Fitting> {
   claim every listed in season.suggestions {
-    if listed.concern.is_flagged and reading(season, listed.fitting).concern.is_flagged { result.has(listed.fitting) }
+    if listed.concern.is_flagged and reading(season, listed.fitting).concern.is_flagged {
+      result.has(listed.fitting)
+    }
   }
 
   season.suggestions.filter(it => is_still_flagged(season, it)).map(it => it.fitting)

@@ -1,12 +1,14 @@
 import extra/data_table { column }
 import widgets/tabs
 import ./book_rows
+import ./lead_rows
 import ./log_table { LogTable, when_column }
 import ./session
 
 table Book | label: Str      | empty: Str {
   saved    | "Saved sales"   | "None yet. Find an empty bin and refill it, and they'll appear here."
   lost     | "Lost sales"    | "Every plumber has been served."
+  leads    | "Leads"         | "No plumber has walked away while the records showed enough."
   orders   | "Orders"        | "Nothing has been ordered."
   counts   | "Count log"     | "No bin has been counted yet."
   calls    | "Every plumber" | "Nobody has called yet."
@@ -27,6 +29,14 @@ const lost_columns = [
   column("essentials", "Essentials", sortable: false, cell_class: "wrap"),
   column("lacking", "What was missing"),
   column("pence", "Whole list"),
+]
+
+const lead_columns = [
+  when_column("When"),
+  column("plumber", "Plumber"),
+  column("essentials", "Essentials", sortable: false, cell_class: "wrap"),
+  column("state", "State", filter: true),
+  column("detail", "Details", sortable: false, cell_class: "wrap"),
 ]
 
 const order_columns = [
@@ -79,6 +89,12 @@ pub view Books() {
         :lost => <LogTable
           rows={book_rows.lost(session.season, session.shows_shelves)}
           columns={lost_columns}
+          label={@book.label}
+          empty={@book.empty}
+        />
+        :leads => <LogTable
+          rows={lead_rows.all(session.season)}
+          columns={lead_columns}
           label={@book.label}
           empty={@book.empty}
         />

@@ -91,3 +91,34 @@ test "in every book, a row is found by whatever any of its cells says" {
     expect tab.texts(css("#books tbody tr")).has(row)
   }
 }
+
+test "the book of leads has those from before she took over, whether or not she peeks" {
+  tab = open_tab("/")
+  if each(false, true) { tab.click("Peek at the real shelves") }
+  tab.click("Leads")
+  expect tab.texts(css("#books td:nth-child(4)")) == List<Text>.filled(9, "Open") + ["Cold"]
+  expect tab.texts(css("#books tbody tr:nth-child(6) td")) == [
+    "Wed wk 2, 16:00",
+    "Kwame",
+    "2 × Appliance valve, 2 × 15 mm tee",
+    "Open",
+    "Suspects Appliance valve, 15 mm tee",
+  ]
+  expect tab.texts(css("#books tbody tr:nth-child(9) td")) == [
+    "Mon wk 2, 13:00",
+    "Lorna",
+    "3 × 15 mm coupler, 2 × Solder reel",
+    "Open",
+    "Suspects Solder reel",
+  ]
+  tab.click("Next page")
+  expect tab.texts(css("#books td:is(:nth-child(1), :nth-child(4))")) == ["Fri wk 1, 12:00", "Cold"]
+}
+
+test "a solved lead names the count that did it" {
+  tab = open_tab("/")
+  tab.click("Leads")
+  tab.click("Count Isolating valve")
+  expect top_row(tab)[3..] == ["Solved", "The count of Isolating valve on Mon wk 3, 06:00 (−61)"]
+  expect tab.texts(css("#books td:nth-child(4)")).count(it => it == "Solved") == 3
+}

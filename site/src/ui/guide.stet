@@ -21,6 +21,14 @@ pub view Guide() {
         "A bin is flagged when it has stock on record but has missed {watch.suspicious_from / 100} of its usual sales. Some flags are bad luck, and some bins are silent because a fitting that's bought with them has run out."
       </p>
       <p>
+        <b>"A walk-out can be a lead. "</b>
+        "If the records showed enough of every essential, one of them is wrong. They become suspects and share one point, and the bins with most points head the morning's list. One sale of the quantity asked clears a suspect, unless stock has been booked in since."
+      </p>
+      <p>
+        <b>"Count a suspect to settle it. "</b>
+        "If the correction shows that there was too little for that plumber, the lead is solved. Otherwise that suspect is dropped. A lead goes cold with no suspect left, or after a week. They're all in the Leads book."
+      </p>
+      <p>
         <b>"A count mends the record. "</b>
         "It costs {words.fee(Errand.count.pence)}, and you have {Errand.count.most_a_day} a day. Each morning, whole cartons are ordered for any shortage that isn't already on order."
       </p>
