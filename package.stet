@@ -11,7 +11,7 @@ limits site
   only site/src/season/credit, site/src/ui/bin_sheet, site/src/ui/book_rows, site/src/ui/counter, site/src/ui/pile, site/src/ui/report, site/src/ui/stock_chart may use site/src/floor/peek.stet
   // Nor can a file get round those, by asking the watch itself or by asking a file that peeks.
   only site/src/floor/stockroom, site/src/season/advice, site/src/ui/guide, site/src/ui/words may use site/src/office/watch.stet
-  only site/src/floor/stockroom, site/src/office/watch, site/src/season/advice, site/src/season/season, site/src/ui/lead_rows, site/src/ui/words may use site/src/office/lead.stet
+  only site/src/floor/walk_outs, site/src/office/watch, site/src/season/advice, site/src/season/season, site/src/ui/lead_rows, site/src/ui/words may use site/src/office/lead.stet
   only site/src/ui/book_rows may use site/src/season/credit.stet
   only site/src/ui/books may use site/src/ui/book_rows.stet
   // Whatever is added to the floor is closed to the page, so a new method can't leak a shelf.

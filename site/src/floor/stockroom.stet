@@ -1,6 +1,6 @@
 // One branch's bins, and how a plumber is served from them.
 import ../catalogue { Fitting }
-import ../office/lead { Essential, Lead, Sale, just_sold }
+import ../office/lead { Lead }
 import ../office/watch { Reading }
 import ./bin { Bin }
 import ./visit { Need, Outcome, Visit }
@@ -32,7 +32,7 @@ fn Stockroom.lacks(self, fitting: Fitting, need: Need) -> Bool {
 }
 
 // How many of a fitting a buyer gets: all that were asked for, or none.
-spec fn Stockroom.supply(self, visit: Visit, fitting: Fitting) -> Int {
+pub spec fn Stockroom.supply(self, visit: Visit, fitting: Fitting) -> Int {
   need = visit.list.get(fitting) else return 0
   if @bin(fitting).shelf >= need.quantity { need.quantity } else { 0 }
 }
@@ -207,16 +207,7 @@ pub fn Stockroom.receive(edit self, hour: Int, short_deliveries: Map<Fitting, Li
   }
 }
 
-// What the office knows of this plumber's essentials.
-pub fn Stockroom.essentials(self, visit: Visit) -> List<Essential> {
-  visit.list
-    .filter((_, need) => need.is_essential)
-    .map((fitting, need) => Essential(@bin(fitting).card, need.quantity))
-}
-
-pub fn Stockroom.sales(self, hour: Int) -> List<Sale> {
-  @bins.filter_map(bin => just_sold(bin.card, hour))
-}
+pub fn Stockroom.records(self) -> List<Int> { @bins.map(bin => bin.card.recorded) }
 
 pub fn Stockroom.suggestions(self, leads: [Lead], now: Int) -> List<Reading> {
   watch.suggest(@bins.map(bin => bin.card), leads, now)

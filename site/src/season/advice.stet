@@ -126,6 +126,7 @@ pub proof fn advice_ignores_the_shelves(one: Season, other: Season, fitting: Fit
   claim offers_transfer(one, fitting) == offers_transfer(other, fitting)
   claim running_out(one) == running_out(other)
 
+  filter_same(one.suggestions, it => is_still_flagged(one, it), it => is_still_flagged(other, it))
   filter_same(Fitting.all, it => needs_transfer(one, it), it => needs_transfer(other, it))
   filter_same(Fitting.all, it => is_running_out(one, it), it => is_running_out(other, it))
 }

@@ -67,6 +67,8 @@ fn Routine.bins_to_count(self, season: Season) -> List<Fitting> {
 pub proof fn counts_ignore_the_shelves(routine: Routine, one: Season, other: Season) {
   require advice.look_alike(one, other)
   claim routine.bins_to_count(one) == routine.bins_to_count(other)
+
+  advice.advice_ignores_the_shelves(one, other, Fitting.all[0])
 }
 
 // Some may be refused, since the manager may have run them already, or used up the day's allowance.

@@ -6,6 +6,7 @@ import ../catalogue { Fitting }
 import ../floor/script { Script }
 import ../floor/stockroom { Stockroom }
 import ../floor/visit { Outcome, Visit }
+import ../floor/walk_outs { follow_up, has_followed_up }
 import ../office/card { van_hours }
 import ../office/lead { Correction, Lead }
 import ../office/watch { Reading }
@@ -143,25 +144,31 @@ pub fn Season.advance(edit self) {
 
   claim @decisions == old @decisions and identical(@script, old @script)
 
-  // They also meet the same mistakes, whatever the manager has done.
+  // The leads go by the plumber's list, what was sold and the cards, and by nothing else.
+  claim if not old @is_over() and @calls.last() is some(call) {
+    has_followed_up(
+      @leads,
+      old @leads,
+      old @branch,
+      call.hour,
+      @visit(call.hour),
+      call.here.is_sold,
+    )
+  }
+
+  // Both branches meet the same mistakes, whatever the manager has done.
   claim before Stockroom.serve(_, _, wanted) { identical(wanted, (old @script).visits[old @now()]) }
   claim before Stockroom.receive(_, _, short) { identical(short, (old @script).short_deliveries) }
 
   hour = @now()
   visit = @script.visits.get(hour) else return
+  records = @branch.records()
   here = @branch.serve(hour, visit)
-  follow_up(edit @leads, @branch, hour, visit, here.is_sold)
+
+  // This comes before the next hour's deliveries, so a lead goes by the records at the walk-out.
+  follow_up(edit @leads, @branch, records, hour, visit, here.is_sold)
   @calls.push(Call { hour, here, twin: @twin.serve(hour, visit) })
   if not @is_over() { @begin_hour(hour + 1) }
-}
-
-// This comes before the next hour's deliveries, so that a lead goes by the records at the walk-out.
-fn follow_up(edit leads: List<Lead>, room: Stockroom, hour: Int, visit: Visit, is_sold: Bool) {
-  sales = room.sales(hour)
-  for edit earlier in leads { earlier.pass_hour(sales, hour + 1) }
-  if not is_sold and lead.open(hour, visit.plumber, room.essentials(visit)) is some(opened) {
-    leads.push(opened)
-  }
 }
 
 fn Season.begin_hour(edit self, hour: Int) {
@@ -237,6 +244,15 @@ pub fn Season.order(edit self, errand: Errand, fitting: Fitting) {
   }
 
   claim @branch.differs_only_in(fitting, old @branch)
+
+  // One count acts on every lead, by the correction that was logged, and a van on none.
+  claim @leads.size == old @leads.size
+  claim if errand == :transfer { identical(@leads, old @leads) }
+  claim if succeeds and errand == :count and @branch.bin(fitting).card.ledger.last() is some(line) {
+    every i, earlier in old @leads {
+      @leads[i].has_heard(earlier, Correction { hour: @now(), fitting, change: line.change })
+    }
+  }
 
   // Nothing that the manager does reaches the twin, the clock or the day's list.
   claim identical(self, Season {
