@@ -71,6 +71,15 @@ pub fn Stockroom.serve(edit self, hour: Int, visit: Visit) -> Outcome {
   // One who walks away takes nothing, and leaves no trace in the records.
   claim if not result.is_sold { result.pence == 0 and identical(self, old self) }
 
+  claim if not result.is_sold {
+    every fitting, need in visit.list {
+      result.missing.has(fitting) == (need.is_essential and @bin(fitting).shelf < need.quantity)
+    }
+  }
+
+  // No shelf gains by a sale, even if its neighbour is picked instead.
+  claim @gains_only_by_delivery(old self)
+
   // The records hear of no slip, and of no empty shelf.
   claim @has_served(old self, hour, visit, result.is_sold)
 
@@ -90,6 +99,12 @@ pub fn Stockroom.serve(edit self, hour: Int, visit: Visit) -> Outcome {
   // Slips come after the whole list is picked, so that one can't take a later line's stock.
   outcome = @ring_up(hour, visit)
   for fitting, need in visit.list {
+    invariant every i, before in old @bins {
+      @bins[i].shelf
+        <= before.shelf
+          - (if _rest.has(Fitting.all[i]) { (old self).supply(visit, Fitting.all[i]) } else { 0 })
+    }
+
     if not outcome.missing.has(fitting) { @mispick(hour, fitting, need) }
   }
 
@@ -141,6 +156,9 @@ fn Stockroom.mispick(edit self, hour: Int, fitting: Fitting, need: Need) {
   spec stock = (old @bins).sum(bin => bin.shelf)
   claim 0 <= stock - @bins.sum(bin => bin.shelf) <= (if need.pick == :one_too_many { 1 } else { 0 })
   claim if need.pick == :right { identical(self, old self) }
+  claim every i, before in old @bins {
+    @bins[i].shelf <= before.shelf + (if Fitting.all[i] == fitting { need.quantity } else { 0 })
+  }
 
   match need.pick {
     :wrong_bin if not @lacks(fitting.neighbour(), need) => {
@@ -183,11 +201,21 @@ pub fn Stockroom.reorder(edit self, hour: Int) {
   // A bin that's short gets one order, of the fewest cartons, and no van.
   claim every i, before in old @bins { @bins[i].card.is_reviewed(before.card.awaited, hour) }
   claim every i, before in old @bins { @bins[i].has_same_stock(before) }
+  claim @gains_only_by_delivery(old self)
 
   for edit bin in @bins { bin.reorder(hour) }
 }
 
+// Whether no shelf has gained stock, unless a delivery was booked into it.
+pub spec fn Stockroom.gains_only_by_delivery(self, before: Stockroom) -> Bool {
+  every i, bin in before.bins {
+    @bins[i].card.received.size >= bin.card.received.size
+      and (@bins[i].shelf <= bin.shelf or @bins[i].card.received.size > bin.card.received.size)
+  }
+}
+
 pub fn Stockroom.receive(edit self, hour: Int, short_deliveries: Map<Fitting, List<Int>>) {
+  claim @gains_only_by_delivery(old self)
   claim every i, before in old @bins {
     @bins[i].card.has_booked_in(before.card, before.card.due_by(hour), hour)
       and @bins[i].card.awaited == before.card.due_after(hour)

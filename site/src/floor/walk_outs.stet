@@ -2,7 +2,7 @@
 import ../calendar
 import ../office/lead { Essential, Lead, Sale }
 import ./stockroom { Stockroom }
-import ./visit { Visit }
+import ./visit { Outcome, Visit }
 
 // Whether these are just the plumber's essentials, each with what its card says.
 spec fn are_essentials(lines: [Essential], room: Stockroom, visit: Visit) -> Bool {
@@ -91,4 +91,30 @@ pub fn follow_up(
   if not is_sold and lead.open(hour, visit.plumber, essentials(room, visit)) is some(opened) {
     leads.push(opened)
   }
+}
+
+// Whether this suspect's shelf really had too little for the plumber. The office is never told.
+pub spec fn was_short(suspect: Essential, walk_out: Outcome) -> Bool {
+  walk_out.missing.has(suspect.fitting)
+}
+
+// Whether each suspect that was short still is, unless it has had a delivery since.
+pub spec fn stays_short(followed: Lead, walk_out: Outcome, room: Stockroom) -> Bool {
+  opaque
+
+  every suspect in followed.suspects {
+    bin = room.bin(suspect.fitting)
+    since = bin.card.received.size - suspect.deliveries
+    since >= 0 and if was_short(suspect, walk_out) and since == 0 { bin.shelf < suspect.quantity }
+  }
+}
+
+pub proof fn only_a_delivery_helps(
+  followed: Lead,
+  walk_out: Outcome,
+  room: Stockroom,
+  before: Stockroom,
+) {
+  require stays_short(followed, walk_out, before) and room.gains_only_by_delivery(before)
+  claim stays_short(followed, walk_out, room)
 }

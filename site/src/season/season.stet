@@ -6,7 +6,7 @@ import ../catalogue { Fitting }
 import ../floor/script { Script }
 import ../floor/stockroom { Stockroom }
 import ../floor/visit { Outcome, Visit }
-import ../floor/walk_outs { follow_up, has_followed_up }
+import ../floor/walk_outs { follow_up, has_followed_up, stays_short, was_short }
 import ../office/card { van_hours }
 import ../office/lead { Correction, Lead }
 import ../office/watch { Reading }
@@ -51,6 +51,10 @@ pub type Season {
   // The twin has the same luck, so the two only ever differ because of a decision.
   claim if @decisions.is_empty() {
     identical(@branch, @twin) and every call in @calls { identical(call.here, call.twin) }
+  }
+  // Only a delivery can make up what a plumber found missing, which is why a sale can clear a bin.
+  claim every earlier in @leads {
+    0 <= earlier.hour < @calls.size and stays_short(earlier, @calls[earlier.hour].here, @branch)
   }
   // No day goes over its allowance.
   claim every errand: Errand {
@@ -156,6 +160,16 @@ pub fn Season.advance(edit self) {
     )
   }
 
+  // A sale never clears a bin that really was short for that plumber.
+  claim every i, earlier in old @leads {
+    every suspect in earlier.suspects {
+      if was_short(suspect, @calls[earlier.hour].here)
+          and @now() < earlier.hour + calendar.hours_a_week {
+        @leads[i].suspects.has(suspect)
+      }
+    }
+  }
+
   // Both branches meet the same mistakes, whatever the manager has done.
   claim before Stockroom.serve(_, _, wanted) { identical(wanted, (old @script).visits[old @now()]) }
   claim before Stockroom.receive(_, _, short) { identical(short, (old @script).short_deliveries) }
@@ -176,10 +190,16 @@ fn Season.begin_hour(edit self, hour: Int) {
 
   @branch.receive(hour, @script.short_deliveries)
   @twin.receive(hour, @script.short_deliveries)
+  prove if @decisions.is_empty() { identical(@branch, @twin) }
   if calendar.is_morning(hour) {
     @branch.reorder(hour)
     @twin.reorder(hour)
     @suggestions = @branch.suggestions(@leads, hour)
+  }
+
+  prove @branch.gains_only_by_delivery(old @branch)
+  prove every earlier in @leads { stays_short(earlier, @calls[earlier.hour].here, @branch) } by {
+    walk_outs.only_a_delivery_helps(earlier, @calls[earlier.hour].here, @branch, old @branch)
   }
 }
 
