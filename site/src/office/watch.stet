@@ -108,16 +108,34 @@ fn Reading.weight(self) -> Int {
 fn ranked(cards: [Card], leads: [Lead], now: Int) -> List<Reading> {
   claim is_permutation(result, cards.map(card => assess(card, leads, now)))
 
+  claim has_suspects_first(result)
+
   // A flagged bin never loses its place to one that isn't.
   claim every i in 1..result.size {
     if result[i].concern.is_flagged { result[i - 1].concern.is_flagged }
   }
 
-  in_rank_order(cards.map(card => assess(card, leads, now)))
+  cards
+    .map(card => assess(card, leads, now))
+    .sorted_by(it => (Int(it.concern), -it.points(), -it.weight()))
 }
 
-pub fn in_rank_order(readings: [Reading]) -> List<Reading> {
-  readings.sorted_by(it => (Int(it.concern), -it.points(), -it.weight()))
+// Suspects come first, by their points and then by their missed sales.
+pub spec fn has_suspects_first(readings: [Reading]) -> Bool {
+  every i, below in readings {
+    below.concern != :suspected or every j in 0..i {
+      above = readings[j]
+      above.concern == :suspected
+        and above.points() >= below.points()
+        and (above.points() > below.points() or above.missed_sales() >= below.missed_sales())
+    }
+  }
+}
+
+pub fn suspects(cards: [Card], leads: [Lead], now: Int) -> List<Reading> {
+  claim has_suspects_first(result)
+
+  ranked(cards, leads, now).filter(it => it.concern == :suspected)
 }
 
 pub fn suggest(cards: [Card], leads: [Lead], now: Int) -> List<Reading> {

@@ -14,12 +14,17 @@ pub fn new_lead(season: Season) -> read Lead? {
   if latest.hour == season.now() - 1 { latest } else { none }
 }
 
+spec fn is_suspect(season: Season, fitting: Fitting) -> Bool {
+  any followed in season.leads { followed.points_to(fitting) }
+}
+
 // What the watch makes of this bin now, for its flag on the wall and the verdict on its sheet.
 pub fn reading(season: Season, fitting: Fitting) -> Reading {
   spec card = season.branch.bin(fitting).card
   spec is_stalled = card.recorded > 0
     and every line in card.ledger { line.hour <= season.now() - 3 * calendar.hours_a_day }
   claim result.fitting == fitting
+  claim (result.concern == :suspected) == is_suspect(season, fitting)
   claim if card.recorded < 0 or is_stalled { result.concern.is_flagged }
 
   watch.assess(season.branch.bin(fitting).card, season.leads, season.now())
@@ -27,8 +32,13 @@ pub fn reading(season: Season, fitting: Fitting) -> Reading {
 
 // Every bin that's suspected now, with the highest-ranked first.
 pub fn suspects(season: Season) -> List<Reading> {
-  readings = Fitting.all.map(it => reading(season, it))
-  watch.in_rank_order(readings.filter(it => it.concern == :suspected))
+  claim every fitting in Fitting.all {
+    result.has(reading(season, fitting)) == is_suspect(season, fitting)
+  }
+
+  claim watch.has_suspects_first(result)
+
+  watch.suspects(season.branch.bins.map(bin => bin.card), season.leads, season.now())
 }
 
 pub fn is_listed(season: Season, fitting: Fitting) -> Bool {
@@ -36,6 +46,12 @@ pub fn is_listed(season: Season, fitting: Fitting) -> Bool {
 }
 
 pub fn unlisted_suspects(season: Season) -> List<Reading> {
+  // Every suspect is offered once: on the list, or else here.
+  claim every fitting in Fitting.all {
+    result.has(reading(season, fitting))
+      == (is_suspect(season, fitting) and not is_listed(season, fitting))
+  }
+
   suspects(season).filter(it => not is_listed(season, it.fitting))
 }
 
@@ -121,11 +137,24 @@ pub spec fn look_alike(one: Season, other: Season) -> Bool {
 pub proof fn advice_ignores_the_shelves(one: Season, other: Season, fitting: Fitting) {
   require look_alike(one, other)
   claim reading(one, fitting) == reading(other, fitting)
+  claim new_lead(one) == new_lead(other)
+  claim suspects(one) == suspects(other)
+  claim unlisted_suspects(one) == unlisted_suspects(other)
+  claim every listed in one.suggestions { is_let_off(one, listed) == is_let_off(other, listed) }
+  claim if one.decisions == other.decisions and one.is_over() == other.is_over() {
+    next_suspect(one) == next_suspect(other)
+  }
+
   claim to_count(one) == to_count(other)
   claim to_transfer(one) == to_transfer(other)
   claim offers_transfer(one, fitting) == offers_transfer(other, fitting)
   claim running_out(one) == running_out(other)
 
+  filter_same(
+    suspects(one),
+    it => not is_listed(one, it.fitting),
+    it => not is_listed(other, it.fitting),
+  )
   filter_same(one.suggestions, it => is_still_flagged(one, it), it => is_still_flagged(other, it))
   filter_same(Fitting.all, it => needs_transfer(one, it), it => needs_transfer(other, it))
   filter_same(Fitting.all, it => is_running_out(one, it), it => is_running_out(other, it))

@@ -14,6 +14,14 @@ pub table Routine | label: Str     | detail: Str {
 
 // Does whatever is due before the next plumber. The page and the report both call this each hour.
 pub fn Routine.begin_hour(self, edit season: Season) {
+  claim before ask_for(current, errand, fittings) {
+    calendar.is_morning((old season).now())
+      or (errand == :transfer and fittings == advice.to_transfer(current))
+  }
+
+  claim never uses Season.order except [ask_for, count_suspects]
+  claim never uses Season.advance
+
   if calendar.is_morning(season.now()) {
     @do_rounds(edit season)
   } else if self == :deputy and advice.new_lead(season) is not none {
@@ -48,6 +56,11 @@ fn count_suspects(edit season: Season) {
   claim before Season.order(current, errand, fitting) {
     errand == :count and advice.next_suspect(current) == fitting
   }
+
+  claim advice.next_suspect(season) is none
+
+  // Every count is charged for, so none was tried on a copy.
+  claim season.decisions.size == (old season).decisions.size + Season.order.calls.size
 
   while advice.next_suspect(season) is some(fitting) {
     season.order(:count, fitting) catch _ { panic("the next suspect may be counted") }

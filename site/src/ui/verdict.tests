@@ -7,6 +7,7 @@ import ../office/lead { Lead }
 import ../season/diary { Diary }
 import ../season/routine { Routine }
 import ../season/season { Errand, Season }
+import ./steps { open_season }
 
 with test_tabs
 
@@ -30,6 +31,13 @@ fn is_flagged(card: Card, leads: [Lead], now: Int) -> Bool {
 fn is_offered(card: Card, now: Int) -> Bool {
   if card.awaited.any(order => order.source == :van) { return true }
   card.recorded * 10 < card.fitting.weekly_units and not card.awaited.any(it => it.due - now < 12)
+}
+
+// These are in sixths.
+fn points(card: Card, leads: [Lead]) -> Int {
+  leads.sum(
+    lead => lead.suspects.filter(it => it.fitting == card.fitting).sum(_ => 6 / lead.suspects.size)
+  )
 }
 
 // The ways in which a shelf could tempt the advice away from the record.
@@ -79,6 +87,15 @@ fn expect_advice(tab: BrowserTab, season: Season, opened: Card) {
   expect tab.texts(css(".rounds li:has(.shortage) h3")).sorted()
     == cards.filter(it => is_offered(it, now)).map(it => "{it.fitting.label}").sorted()
 
+  leads = advice.leads(season)
+  expect tab.texts(css("#suspects h3"))
+    == cards
+      .filter(
+        card => points(card, leads) > 0 and season.suggestions.all(it => it.fitting != card.fitting)
+      )
+      .sorted_by(it => (-points(it, leads), -missed_sales(it, now), Int(it.fitting)))
+      .map(it => "{it.fitting.label}")
+
   tab.click(css("[data-bin={opened.fitting.name}]"))
   expect tab.texts(css("#verdict .badge")) == [verdict(opened, advice.leads(season), now)]
   expect tab.count(css("dialog .row button:disabled"))
@@ -107,4 +124,10 @@ test "a record below zero is mended by the count that's charged for" {
   tab.click(css("dialog [aria-label^=Count]"))
   expect tab.texts(css("dialog dd"))[0] == "{shelf}"
   expect tab.texts(css("#ledger td"))[1..3] == ["Count", "+{shelf - card.recorded}"]
+}
+
+test "a neglected branch's many suspects are ranked as the model has them" {
+  var season = Season.at_handover(each(4, 41))
+  season.run_until(479)
+  expect_advice(open_season(season), season, season.branch.bin(:solder).card)
 }
