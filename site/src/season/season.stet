@@ -185,19 +185,23 @@ pub fn Season.advance(edit self) {
   if not @is_over() { @begin_hour(hour + 1) }
 }
 
+fn begin_hour_in(edit room: Stockroom, hour: Int, short_deliveries: Map<Fitting, List<Int>>) {
+  claim has_begun(room, old room, hour) and room.gains_only_by_delivery(old room)
+  claim every i, bin in (old room).bins { room.bins[i].card.has_same_errands(bin.card) }
+
+  room.receive(hour, short_deliveries)
+  if calendar.is_morning(hour) { room.reorder(hour) }
+}
+
 fn Season.begin_hour(edit self, hour: Int) {
   claim has_begun(@branch, old @branch, hour) and has_begun(@twin, old @twin, hour)
+  claim @suggestions
+    == if calendar.is_morning(hour) { @branch.suggestions(@leads, hour) } else { old @suggestions }
 
-  @branch.receive(hour, @script.short_deliveries)
-  @twin.receive(hour, @script.short_deliveries)
-  prove if @decisions.is_empty() { identical(@branch, @twin) }
-  if calendar.is_morning(hour) {
-    @branch.reorder(hour)
-    @twin.reorder(hour)
-    @suggestions = @branch.suggestions(@leads, hour)
-  }
+  begin_hour_in(edit @branch, hour, @script.short_deliveries)
+  begin_hour_in(edit @twin, hour, @script.short_deliveries)
+  if calendar.is_morning(hour) { @suggestions = @branch.suggestions(@leads, hour) }
 
-  prove @branch.gains_only_by_delivery(old @branch)
   prove every earlier in @leads { stays_short(earlier, @calls[earlier.hour].here, @branch) } by {
     walk_outs.only_a_delivery_helps(earlier, @calls[earlier.hour].here, @branch, old @branch)
   }
