@@ -89,10 +89,10 @@ pub spec fn Bin.has_same_stock(self, before: Bin) -> Bool {
     and @card.received == before.card.received
 }
 
-internal fn Bin.reorder(edit self, hour: Int) {
+internal fn Bin.reorder(edit self, hour: Int, is_errand: Bool = false) {
   claim @card.is_reviewed(old @card.awaited, hour) and @has_same_stock(old self)
 
-  @card.reorder(hour)
+  @card.reorder(hour, is_errand: is_errand)
 }
 
 internal fn Bin.send_van(edit self, hour: Int) { @card.send_van(hour) }

@@ -72,7 +72,8 @@ fn draw_pick(edit rng: Rng) -> Pick {
   if rng.chance(miscounted_pick_chance) { :one_too_many } else { :right }
 }
 
-// No fitting is ordered more than once a day.
+// No fitting sells fast enough to need a delivery for every day. Drawing more would change every
+// saved season's luck.
 fn draw_short_deliveries(edit rng: Rng) -> List<Int> {
   var short = List<Int>()
   for delivery in 1..=calendar.day_of(calendar.season_end) {

@@ -191,6 +191,11 @@ pub fn Stockroom.send_van(edit self, hour: Int, fitting: Fitting) {
   @bins[Int(fitting)].send_van(hour)
 }
 
+// Gives one bin the review that it would otherwise wait until morning for.
+pub fn Stockroom.order_now(edit self, hour: Int, fitting: Fitting) {
+  @bins[Int(fitting)].reorder(hour, is_errand: true)
+}
+
 pub fn Stockroom.reorder(edit self, hour: Int) {
   // No shortage is overlooked, and a bin whose shortage is already on order is left alone.
   claim every bin in @bins { bin.card.shortage(bin.card.awaited) <= 0 }

@@ -31,6 +31,8 @@ pub type Cartons = Int where it >= 1
 // `recorded` and `on_order` are what the card said just before the order was placed.
 pub data Order {
   source: Source,
+  // This is false for the orders that the office places by itself each morning, which are free.
+  is_errand: Bool,
   cartons: Cartons,
   placed: Int,
   due: Int,
@@ -64,6 +66,8 @@ pub fn reorder_point(fitting: Fitting) -> Int {
   (fitting.weekly_units * (fitting.lead_days + safety_days)).ceil_div(calendar.days_a_week)
 }
 
+pub fn supplier_hours(fitting: Fitting) -> Int { fitting.lead_days * calendar.hours_a_day }
+
 spec fn units_in(orders: [Order], fitting: Fitting) -> Int {
   orders.sum(order => order.cartons) * fitting.carton
 }
@@ -88,14 +92,24 @@ pub fn Card.is_short(self) -> Bool { @position() < reorder_point(@fitting) }
 pub fn Card.awaits_van(self) -> Bool { @awaited.any(order => order.source == :van) }
 pub fn Card.next_due(self) -> Int? { @awaited.map(order => order.due).min() }
 
+// How many cartons an order would be for, if the bin is short.
+pub fn Card.cartons_short(self) -> Int {
+  (reorder_point(@fitting) - @position()).ceil_div(@fitting.carton)
+}
+
 pub spec fn Card.counts_made(self) -> Int { @ledger.count(entry => entry.movement == :count) }
 
 pub spec fn Card.vans_sent(self) -> Int {
   @received.count(order => order.source == :van) + @awaited.count(order => order.source == :van)
 }
 
+pub spec fn Card.orders_rung_in(self) -> Int {
+  @received.count(order => order.source == :supplier and order.is_errand)
+    + @awaited.count(order => order.source == :supplier and order.is_errand)
+}
+
 pub spec fn Card.has_same_errands(self, before: Card) -> Bool {
-  @counts_made() == before.counts_made() and @vans_sent() == before.vans_sent()
+  @counts_made() == before.counts_made() and @vans_sent() == before.vans_sent() and @orders_rung_in() == before.orders_rung_in()
 }
 
 fn Card.post(edit self, hour: Int, movement: Movement, change: Int) {
@@ -103,11 +117,11 @@ fn Card.post(edit self, hour: Int, movement: Movement, change: Int) {
   @recorded += change
 }
 
-fn Card.place(edit self, source: Source, cartons: Cartons, placed: Int, due: Int) {
+fn Card.place(edit self, source: Source, cartons: Cartons, placed: Int, due: Int, is_errand: Bool) {
   // Every order is placed here, so no code can order what's already on its way.
   proved require if source == :supplier { @shortage(@awaited) > 0 } else { not @awaits_van() }
 
-  order = Order { source, cartons, placed, due, recorded: @recorded, on_order: @on_order() }
+  order = Order { source, is_errand, cartons, placed, due, recorded: @recorded, on_order: @on_order() }
   @awaited.push(order)
 }
 
@@ -188,7 +202,7 @@ pub spec fn Card.is_reviewed(self, earlier: [Order], hour: Int) -> Bool {
 }
 
 // A review leaves no shortage, and does nothing without one, so none can be ordered twice.
-pub fn Card.reorder(edit self, hour: Int) {
+pub fn Card.reorder(edit self, hour: Int, is_errand: Bool = false) {
   claim @is_reviewed(old @awaited, hour)
 
   // Nothing is ordered if the record and what's already on order reach the reorder point.
@@ -203,8 +217,7 @@ pub fn Card.reorder(edit self, hour: Int) {
   claim @ledger == old @ledger and @fitting == old @fitting and @received == old @received
 
   if not @is_short() { return }
-  cartons = (reorder_point(@fitting) - @position()).ceil_div(@fitting.carton)
-  @place(:supplier, cartons, hour, hour + @fitting.lead_days * calendar.hours_a_day)
+  @place(:supplier, @cartons_short(), hour, hour + supplier_hours(@fitting), is_errand)
 }
 
 // Whether one van, with one carton, was added at this hour to the `earlier` orders.
@@ -227,7 +240,7 @@ pub fn Card.send_van(edit self, hour: Int) {
       and @has_new_van(old @awaited, hour)
   }
 
-  if not @awaits_van() { @place(:van, 1, hour, hour + van_hours) }
+  if not @awaits_van() { @place(:van, 1, hour, hour + van_hours, is_errand: true) }
 }
 
 pub spec fn Card.due_by(self, hour: Int) -> [Order] { @awaited.filter(order => order.due <= hour) }

@@ -50,6 +50,7 @@ test "whatever has the credit was really decided, and had brought stock in by th
     brought = season.branch.bin(decision.fitting).card.received.filter(it => match decision.errand {
       :count => it.source == :supplier and it.placed > decision.hour
       :transfer => it.source == :van and it.placed == decision.hour
+      :order => false
     })
 
     expect brought.any(it => it.due <= call.hour)

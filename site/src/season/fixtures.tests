@@ -45,6 +45,13 @@ pub fn with_lockshields(lockshields: Stocktake, later: [Visit]) -> Season {
   })
 }
 
+// The first season at this hour, if the manager has only let time pass.
+pub fn left_alone(hour: Int) -> Season {
+  var season = Season.at_handover(4)
+  season.run_until(hour)
+  season
+}
+
 // The first season at this hour, if the manager counts her first list, sends for its two empty
 // bins, and then only lets time pass.
 pub fn after_the_first_counts(hour: Int) -> Season {

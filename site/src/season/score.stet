@@ -15,6 +15,7 @@ pub data Score {
   extra_takings: Int,
   counts: Int,
   transfers: Int,
+  orders: Int,
 }
 
 fn number_of(calls: [Call], verdict: Verdict) -> Int {
@@ -47,6 +48,7 @@ pub fn Score.new(season: Season, since: Size) -> Score {
     extra_takings: calls.sum(call => call.here.pence - call.twin.pence),
     counts: season.decisions.count(it => it.errand == :count),
     transfers: season.decisions.count(it => it.errand == :transfer),
+    orders: season.decisions.count(it => it.errand == :order),
   }
 }
 
@@ -54,7 +56,7 @@ pub fn Score.extras_pence(self) -> Int { @extra_takings - @saved_pence + @knock_
 pub fn Score.margin(self) -> Int { @extra_takings * margin_percent / 100 }
 
 pub fn Score.spent(self) -> Int {
-  @counts * Errand.count.pence + @transfers * Errand.transfer.pence
+  @counts * Errand.count.pence + @transfers * Errand.transfer.pence + @orders * Errand.order.pence
 }
 
 pub fn Score.profit(self) -> Int { @margin() - @spent() }

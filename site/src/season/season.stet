@@ -1,5 +1,5 @@
-// A season runs one script twice: in the manager's branch, and in a twin where nobody ever counts a
-// bin or sends for a transfer. That's how it can tell which sales she saved.
+// A season runs one script twice: in the manager's branch, and in a twin where nobody ever runs an
+// errand. That's how it can tell which sales she saved.
 import json { Json }
 import ../calendar
 import ../catalogue { Fitting }
@@ -7,7 +7,7 @@ import ../floor/script { Script }
 import ../floor/stockroom { Stockroom }
 import ../floor/visit { Outcome, Visit }
 import ../floor/walk_outs { follow_up, has_followed_up, stays_short, was_short }
-import ../office/card { van_hours }
+import ../office/card { reorder_point, supplier_hours, van_hours }
 import ../office/lead { Correction, Lead }
 import ../office/watch { Reading }
 import ./call { Call }
@@ -15,6 +15,7 @@ import ./call { Call }
 pub table Errand | most_a_day: Int | pence: Int {
   count          | 4               | 400
   transfer       | 2               | 1500
+  order          | 2               | 300
 }
 
 pub data Decision { hour: Int, errand: Errand, fitting: Fitting }
@@ -22,7 +23,14 @@ pub data Decision { hour: Int, errand: Errand, fitting: Fitting }
 pub Errand is Json
 pub Decision is Json
 
-pub type Refusal = season_over | counted_today | van_on_the_road | too_late | none_left_today
+pub type Refusal =
+  | season_over
+  | counted_today
+  | van_on_the_road
+  | enough_on_record
+  | too_late
+  | none_left_today
+  | already_on_order
 
 pub type Season {
   // The script's mistakes and the twin's records hint at the shelves, so no view can read them.
@@ -36,7 +44,7 @@ pub type Season {
   // These are chosen each morning, and stand for the day.
   pub readonly suggestions: List<Reading>,
 }
-  // The counts and vans on the cards are exactly those that have been charged for.
+  // The counts, vans and rung-in orders on the cards are exactly those that have been charged for.
   claim every errand: Errand {
     every fitting: Fitting {
       errands_run(@branch, errand, fitting)
@@ -69,6 +77,15 @@ spec fn errands_run(room: Stockroom, errand: Errand, fitting: Fitting) -> Int {
   match errand {
     :count => card.counts_made()
     :transfer => card.vans_sent()
+    :order => card.orders_rung_in()
+  }
+}
+
+spec fn hours_taken(errand: Errand, fitting: Fitting) -> Int {
+  match errand {
+    :count => 0
+    :transfer => van_hours
+    :order => fitting.lead_days * calendar.hours_a_day
   }
 }
 
@@ -232,24 +249,31 @@ pub fn Season.left_today(self, errand: Errand) -> Int {
 }
 
 pub fn Season.refusal(self, errand: Errand, fitting: Fitting) -> Refusal? {
-  // An errand is allowed unless it's too late, the day's are used up, or it would be a repeat.
-  spec done_at = @now() + (if errand == :transfer { van_hours } else { 0 })
+  // An errand is allowed unless it's too late, the day's are used up, or it would be a repeat. For
+  // an order, that's whenever the record and the stock on order leave no shortage.
+  spec card = @branch.bin(fitting).card
+  spec done_at = @now() + hours_taken(errand, fitting)
   spec today = @decisions.filter(
     it => it.errand == errand and calendar.day_of(it.hour) == calendar.day_of(@now())
   )
   spec is_repeat = match errand {
     :count => any decision in today { decision.fitting == fitting }
-    :transfer => any order in @branch.bin(fitting).card.awaited { order.source == :van }
+    :transfer => any order in card.awaited { order.source == :van }
+    :order => card.shortage(card.awaited) <= 0
   }
 
   claim (result is none)
     == (done_at < @script.visits.size and today.size < errand.most_a_day and not is_repeat)
 
   if @is_over() { return :season_over }
+  bin = @branch.bin(fitting)
   if errand == :count and @done_today(:count).has(fitting) { return :counted_today }
-  if errand == :transfer and @branch.bin(fitting).card.awaits_van() { return :van_on_the_road }
+  if errand == :transfer and bin.card.awaits_van() { return :van_on_the_road }
   if errand == :transfer and not @lasts_until(@now() + van_hours) { return :too_late }
-  if @left_today(errand) <= 0 { :none_left_today } else { none }
+  if errand == :order and bin.card.recorded >= reorder_point(fitting) { return :enough_on_record }
+  if errand == :order and not @lasts_until(@now() + supplier_hours(fitting)) { return :too_late }
+  if @left_today(errand) <= 0 { return :none_left_today }
+  if errand == :order and not bin.card.is_short() { :already_on_order } else { none }
 }
 
 pub fn Season.order(edit self, errand: Errand, fitting: Fitting) {
@@ -294,6 +318,7 @@ pub fn Season.order(edit self, errand: Errand, fitting: Fitting) {
       for edit earlier in @leads { earlier.hear_count(count) }
     }
     :transfer => @branch.send_van(hour, fitting)
+    :order => @branch.order_now(hour, fitting)
   }
 
   @decisions.push(Decision { hour, errand, fitting })

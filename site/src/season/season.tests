@@ -1,6 +1,5 @@
 import ../floor/peek
 import ../floor/stockroom { Stocktake }
-import ../office/card { reorder_point }
 import ./fixtures { wanting, with_flux, with_lockshields, without_flux }
 
 test "left alone, a secretly empty bin is never reordered, and every sale is lost" {
@@ -60,11 +59,39 @@ test "a day has four counts and two transfers, and no bin gets the same one twic
   expect season.refusal(:count, :elbow_15) == :counted_today
   expect season.refusal(:transfer, :elbow_15) == :van_on_the_road
   season.run_until(11)
-  expect Errand.all.all(errand => season.refusal(errand, :flux) == :none_left_today)
+  expect [Errand.count, :transfer].all(errand => season.refusal(errand, :flux) == :none_left_today)
   season.run_until(12)
-  expect Errand.all.all(errand => season.refusal(errand, :elbow_15) is none)
+  expect [Errand.count, :transfer].all(errand => season.refusal(errand, :elbow_15) is none)
   season.run_until(60)
   expect season.refusal(:count, :flux) == :season_over
+}
+
+test "a day has two orders, apart from its counts and transfers" {
+  opening = Stockroom(_ => Stocktake { recorded: 500, real: 0 })
+  var season = Season(Script { seed: 0, opening, visits: without_flux().script.visits })
+  for fitting in Fitting.all[..3] { season.order(:count, fitting) }
+  for fitting in Fitting.all[..2] { season.order(:order, fitting) }
+  expect Errand.all.map(errand => season.left_today(errand)) == [1, 2, 0]
+  season.run_until(11)
+  expect season.refusal(:order, :tee_15) == :none_left_today
+  expect season.refusal(:order, :flux) == :enough_on_record
+  season.run_until(12)
+  for fitting in [Fitting.flux, :solder, :fill_valve] { season.order(:count, fitting) }
+  for fitting in [Fitting.flux, :solder] { season.order(:order, fitting) }
+
+  // Fill valves take four days, and this season has five.
+  expect season.refusal(:order, :fill_valve) == :too_late
+}
+
+test "a shortage that an order or a van covers isn't ordered again, by her or next morning" {
+  var season = without_flux()
+  season.run_until(11)
+  season.order(:count, :flux)
+  season.order(each(Errand.order, :transfer), :flux)
+  expect season.order(:order, :flux) fails Refusal.already_on_order
+  season.advance()
+  expect season.order(:order, :flux) fails Refusal.already_on_order
+  expect season.branch.bin(:flux).card.on_order() == 15 and season.decisions.size == 2
 }
 
 type Pause = Int where 0 <= it <= 40
@@ -82,12 +109,63 @@ test "whatever the manager does, the supplier is only asked to cover a new short
   for bin in season.branch.bins {
     (point, carton) = (reorder_point(bin.card.fitting), bin.card.fitting.carton)
     orders = bin.card.received + bin.card.awaited
-    for order in orders.filter(it => it.source == :supplier) {
+
+    // Her own orders may follow others in the same hour, so the next test checks each as it's
+    // placed.
+    for order in orders.filter(it => not it.is_errand) {
       coming = orders.filter(it => it.placed < order.placed < it.due).sum(it => it.cartons * carton)
       expect order.on_order == coming
       expect point <= order.recorded + coming + order.cartons * carton < point + carton
     }
   }
+}
+
+type ShortPause = Int where 0 <= it <= 8
+
+test "whatever came before, an order is refused or placed as the rules say" (
+  seed: u16,
+  steps: List<(ShortPause, u8, List<Errand>)>,
+) {
+  var season = Season.at_handover(seed)
+  season.run_until(each(120, 420))
+  for (pause, choice, errands) in steps {
+    season.run_until(min(season.now() + pause, 479))
+
+    // This falls on one of the lowest shelves, where a count is likely to uncover a shortage.
+    lowest =
+      Fitting.all.sorted_by(it => 100 * peek.shelf(season.branch.bin(it)) / reorder_point(it))
+    fitting = lowest[Int(choice) % 6]
+    for errand in errands {
+      if errand == :order { expect_order(season, fitting) }
+      if season.refusal(errand, fitting) is none { season.order(errand, fitting) }
+    }
+  }
+}
+
+fn expect_order(season: Season, fitting: Fitting) {
+  (card, now, point) = (season.branch.bin(fitting).card, season.now(), reorder_point(fitting))
+  due = now + fitting.lead_days * 12
+  var cartons = 0
+  while card.recorded + (card.awaited.sum(it => it.cartons) + cartons) * fitting.carton < point {
+    cartons += 1
+  }
+
+  today = season.decisions.count(it => it.errand == :order and it.hour / 12 == now / 12)
+  reasons: List<(Bool, Refusal)> = [
+    (card.recorded >= point, :enough_on_record),
+    (due > 479, :too_late),
+    (today == 2, :none_left_today),
+    (cartons == 0, :already_on_order),
+  ]
+  reason = reasons.first_where(it => it.0).map(it => it.1)
+  expect season.refusal(:order, fitting) == reason
+  if reason is not none { return }
+
+  var later = copy season
+  later.order(:order, fitting)
+  placed = later.branch.bin(fitting).card.awaited[card.awaited.size..]
+  expect placed.map(it => (it.source == :supplier, Int(it.cartons), it.placed, it.due))
+    == [(true, cartons, now, due)]
 }
 
 test "a van that would come after the season's last plumber isn't charged for" {

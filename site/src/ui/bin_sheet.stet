@@ -52,6 +52,7 @@ pub view BinSheet(fitting: Fitting) {
       <div class="row">
         <ErrandButton errand={:count} fitting={fitting}/>
         <ErrandButton errand={:transfer} fitting={fitting}/>
+        <ErrandButton errand={:order} fitting={fitting}/>
       </div>
       <Finding fitting={fitting}/>
       <PeekSwitch/>

@@ -1,5 +1,6 @@
 import test_tabs { css, open_tab, wait }
-import ./steps { count_from_the_wall }
+import ../season/fixtures { left_alone }
+import ./steps { count_from_the_wall, open_season }
 
 with test_tabs
 
@@ -62,4 +63,51 @@ test "a suspect's sheet says who points to it, until it's counted" {
     == ["Suspected ½ point, from 1 walk-out, Kwame's. Nothing is on order."]
   tab.click(css("dialog [aria-label^=Count]"))
   expect tab.texts(css("#verdict .badge")) == ["No concern"]
+}
+
+const order_button = "dialog [aria-label^=Order]"
+
+test "a record at or above its reorder point can't be ordered for, whatever a peek shows" {
+  (hour, fitting, recorded) = each((120, Fitting.solder, "15"), (129, Fitting.basin_flexi, "30"))
+  tab = open_season(left_alone(hour))
+  if each(false, true) { tab.click("Peek at the real shelves") }
+  tab.click(css("[data-bin={fitting.name}]"))
+  expect tab.texts(css("dialog dd"))[0] == recorded
+  expect tab.texts(css("{order_button}:disabled")) == ["Enough on record"]
+}
+
+test "an order comes at the hour when it was placed, and may be a carton short" {
+  tab = open_season(left_alone(163))
+  expect tab.texts(css("#clock")) == ["Thursday 13:00 week 3 of 8"]
+  tab.click(css("[data-bin=fill_valve]"))
+  expect tab.texts(css(order_button)) == ["Order 20 now · £3"]
+  tab.click(css(order_button))
+  expect tab.texts(css("dialog dd"))[..3] == ["15", "?", "20"]
+  tab.click("Close")
+  for _ in 0..4 { tab.click("Next morning") }
+  tab.click("Peek at the real shelves")
+  tab.type("On a flagged morning", "Keep playing")
+  tab.click("Play")
+  wait(9100ms)
+  tab.click(css("[data-bin=fill_valve]"))
+  expect tab.texts(css("#clock, dialog dd"))[..4] == ["Wednesday 12:00 week 4 of 8", "13", "11", "20"]
+  tab.click("Close")
+  wait(1600ms)
+  expect tab.has_text(css("#goods-in"), "20 × Fill valve")
+  tab.click(css("[data-bin=fill_valve]"))
+  expect tab.texts(css("#clock, dialog dd"))[..4] == ["Wednesday 13:00 week 4 of 8", "33", "11", "0"]
+}
+
+test "the last order that can be placed is due with the last plumber" {
+  (hour, is_in_time) = each((455, true), (456, false))
+  tab = open_season(left_alone(hour))
+  tab.click(css("[data-bin=solder]"))
+  tab.click(css("dialog [aria-label^=Count]"))
+  expect tab.texts(css("dialog .finding")) == ["Bin empty. Record corrected by −15."]
+  if is_in_time {
+    tab.click(css(order_button))
+    expect tab.has_text(css("#verdict"), "15 on order, due Friday 17:00.")
+  } else {
+    expect tab.texts(css("{order_button}:disabled")) == ["Too late to arrive"]
+  }
 }

@@ -1,4 +1,4 @@
-// The controls for a count or a transfer, wherever one is offered.
+// The controls for a count, a transfer or an order, wherever one is offered.
 import icons { Icon }
 import ../calendar
 import ../catalogue { Fitting }
@@ -9,6 +9,13 @@ import ./words
 table verb(errand: Errand) -> Str {
   :count    => "Count"
   :transfer => "Transfer"
+  :order    => "Order"
+}
+
+table icon(errand: Errand) -> icons.Drawing {
+  :count    => icons.clipboard_check
+  :transfer => icons.truck
+  :order    => icons.phone
 }
 
 // While the errand can't be run, the button says why.
@@ -21,12 +28,16 @@ pub view ErrandButton(errand: Errand, fitting: Fitting, is_brief: Bool = false) 
     disabled={@refusal is not none}
     on.click={session.order(errand, fitting)}
   >
-    <Icon name={if errand == :count { icons.clipboard_check } else { icons.truck }}/>
+    <Icon name={icon(errand)}/>
     match (@refusal, errand) {
       (some(why), _) => "{words.refusal(why)}"
       (none, :count) if is_brief => "Count · {words.fee(errand.pence)}"
       (none, :count) => "Count this bin · {words.fee(errand.pence)}"
       (none, :transfer) => "Transfer {fitting.carton} urgently · {words.fee(errand.pence)}"
+      (none, :order) => {
+        cartons = session.season.branch.bin(fitting).card.cartons_short()
+        "Order {cartons * fitting.carton} now · {words.fee(errand.pence)}"
+      }
     }
   </button>
 }

@@ -90,8 +90,10 @@ pub table refusal(why: Refusal) -> Str {
   :season_over     => "The season is over"
   :counted_today   => "Counted today"
   :van_on_the_road => "Van on the road"
+  :enough_on_record => "Enough on record"
   :too_late        => "Too late to arrive"
   :none_left_today => "None left today"
+  :already_on_order => "Already on order"
 }
 
 expect money(123_405) == "£1,234.05" and money(-7) == "−£0.07" and fee(1500) == "£15"
