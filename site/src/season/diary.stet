@@ -26,7 +26,7 @@ pub fn Diary.replay(self) -> Season? {
 
     // An older save may have a van that could never arrive, which is left out and so refunded.
     season.order(decision.errand, decision.fitting) catch why {
-      if why != :too_late { return none }
+      if why != :too_late or decision.errand != :transfer { return none }
     }
   }
 

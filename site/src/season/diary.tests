@@ -35,6 +35,16 @@ test "an older save keeps its season, though it has a van that was sent too late
   expect season.decisions == [count]
 }
 
+test "a diary with an order that couldn't have been placed is refused, even if it was just late" {
+  (hour, is_in_time) = each((455, true), (456, false))
+  count = Decision { hour, errand: :count, fitting: :solder }
+  order = Decision { ..count, errand: :order }
+  diary = Diary { seed: 4, now: 480, decisions: [count, order] }
+  expect (diary.replay() is not none) == is_in_time
+  expect Diary { ..diary, decisions: [order, count] }.replay() is none
+  expect Diary { ..diary, decisions: [count, order, order] }.replay() is none
+}
+
 test "a diary only follows on from one with its seed, and with no hour or decision that it lacks" {
   count = Decision { hour: 125, errand: :count, fitting: :flux }
   diary = Diary { seed: 1, now: 130, decisions: [count] }
