@@ -2,7 +2,7 @@
 // saved, but several decisions may have helped, so this is a best guess at the main one.
 import ../calendar
 import ../floor/peek
-import ../office/card { Card }
+import ../office/card { Card, Count, Order }
 import ./call { Call }
 import ./season { Decision, Season }
 
@@ -13,8 +13,8 @@ pub fn decision_behind(season: Season, call: Call) -> Decision? {
     .max_by(it => it.hour)
 }
 
-// A transfer has the credit until the supplier could have delivered. After that it goes to the
-// count that wrote off most, since that's what got the fitting reordered.
+// A transfer has the credit until the next morning's order could have come. After that it goes to
+// the count that wrote off most, since that's what got the fitting reordered. No order has it.
 fn remedy(card: Card, hour: Int) -> Decision? {
   transfer = latest_transfer(card, hour) else return largest_write_off(card, hour)
   supplier_hours = (card.fitting.lead_days + 1) * calendar.hours_a_day
@@ -34,7 +34,14 @@ fn latest_transfer(card: Card, hour: Int) -> Decision? {
 fn largest_write_off(card: Card, hour: Int) -> Decision? {
   order = try card.received.last_where(it => it.source == :supplier and it.due <= hour)
   count = try card.counts()
-    .filter(it => it.hour < order.placed and it.correction < 0)
+    .filter(it => it.correction < 0 and came_before(it, order))
     .min_by(it => it.correction)
   Decision { hour: count.hour, errand: :count, fitting: card.fitting }
+}
+
+// Within an hour only a count changes the record, so an order that followed a write-off is one that
+// noted what it found.
+fn came_before(write_off: Count, order: Order) -> Bool {
+  write_off.hour < order.placed
+    or (write_off.hour == order.placed and order.recorded == write_off.found())
 }

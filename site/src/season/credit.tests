@@ -1,6 +1,7 @@
 import ../catalogue { Fitting }
+import ../floor/stockroom { Stocktake }
 import ./diary { Diary }
-import ./fixtures { without_flux }
+import ./fixtures { with_flux, without_flux }
 import ./routine { Routine }
 import ./season { Errand }
 
@@ -21,6 +22,29 @@ test "a count has no credit if it came later, or was of a bin that the twin had 
   season.run_until(5)
   season.order(:count, :flux)
   expect decision_behind(season, season.calls[4]) is none
+}
+
+test "a count has the credit for the order that it led to, even in the same hour" {
+  var season = without_flux()
+  season.order(:count, :flux)
+  placed = each(0, 5)
+  season.run_until(placed)
+  season.order(:order, :flux)
+  season.run_until(60)
+  saved = season.calls.filter(it => it.verdict() == :saved)
+  count = Decision { hour: 0, errand: :count, fitting: :flux }
+  expect saved[0].hour == placed + 24 and saved.all(it => decision_behind(season, it) == count)
+  expect remedy(season.branch.bin(:flux).card, placed + 23) is none
+}
+
+test "a count has no credit for an order that came first in its hour, whoever placed it" {
+  var season = with_flux(Stocktake { recorded: 5, real: 0 })
+  if each(true, false) { season.order(:order, :flux) } else { season.run_until(12) }
+  due = season.now() + 24
+  season.order(:count, :flux)
+  season.run_until(60)
+  expect season.calls[due].here.is_sold
+  expect remedy(season.branch.bin(:flux).card, due) is none
 }
 
 // The couplers were counted at hour 408, so the supplier could bring none for that before 444.

@@ -1,5 +1,5 @@
 import test_tabs { BrowserTab, css, open_tab, wait }
-import ./steps { count_from_the_wall, rescue_the_solder }
+import ./steps { count_from_the_wall, order_for_the_empty_bins, rescue_the_solder }
 
 with test_tabs
 
@@ -49,6 +49,24 @@ test "a shortage that lasts through two reviews is in the order book once" {
     "11",
     "1 carton of 15",
     "Due Thu wk 3, 06:00",
+  ]
+}
+
+test "her own order is in the order book as the supplier's, and next morning adds no other" {
+  tab = order_for_the_empty_bins()
+  if each(false, true) { tab.click("Next morning") }
+  tab.click("Orders")
+  tab.type(css("#books input[type=search]"), "solder")
+  wait(1s)
+  expect tab.texts(css("#books td")) == [
+    "Mon wk 3, 06:00",
+    "Solder reel",
+    "Supplier",
+    "0",
+    "0",
+    "11",
+    "1 carton of 15",
+    "Due Wed wk 3, 06:00",
   ]
 }
 

@@ -1,4 +1,4 @@
-// The manager's list for the day: the bins to count, and the ones worth a transfer.
+// The manager's list for the day: the bins to count, and the ones worth a transfer or an order.
 import ../calendar
 import ../catalogue { Fitting }
 import ../office/card { van_hours }
@@ -40,8 +40,14 @@ pub view Rounds() {
     for fitting in @others_counted { <Finding fitting={fitting} is_named={true}/> }
     <header>
       <h2>"Running out"</h2>
-      <p id="transfers-left">
-        "{session.season.left_today(:transfer).with_noun("transfer", "transfers")} left"
+      <p>
+        <span id="transfers-left">
+          "{session.season.left_today(:transfer).with_noun("transfer", "transfers")} left"
+        </span>
+        " · "
+        <span id="orders-left">
+          "{session.season.left_today(:order).with_noun("order", "orders")} left"
+        </span>
       </p>
     </header>
     if @running_out.is_empty() {
@@ -130,4 +136,5 @@ view TransferOffer(fitting: Fitting) {
 
   <p class="note shortage">"{@card.recorded} on record. {words.coming(@card, session.now)}"</p>
   <ErrandButton errand={:transfer} fitting={fitting}/>
+  <ErrandButton errand={:order} fitting={fitting}/>
 }

@@ -3,7 +3,7 @@ import ../catalogue { Fitting }
 import ../floor/peek
 import ../season/fixtures { after_the_first_counts }
 import ../season/season { Season }
-import ./steps { count_from_the_wall, open_season }
+import ./steps { count_from_the_wall, open_season, order_for_the_empty_bins }
 
 with test_tabs
 
@@ -61,6 +61,40 @@ test "a transfer is sent once, and is on the shelf two hours later" {
   expect tab.count(css(".shortage")) == 0
 }
 
+test "an order is offered beside the transfer, and is placed once" {
+  tab = open_tab("/")
+  tab.click("Count Solder reel")
+  expect tab.texts(css("#suggestions li:first-child button"))
+    == ["Transfer 15 urgently · £15", "Order 15 now · £3"]
+  tab.double_click("Order Solder reel")
+  expect tab.texts(css("#suggestions button:disabled")) == ["Already on order"]
+  expect tab.texts(css(".shortage")) == ["0 on record. 15 on order, due Wednesday 06:00."]
+  expect tab.texts(css("[data-bin=solder] :is(.coming, .recorded)")) == ["+15", "0"]
+  expect tab.texts(css("#counts-left, #transfers-left, #orders-left"))
+    == ["3 counts left", "2 transfers left", "1 order left"]
+}
+
+test "an unlisted bin that's running out is offered an order too" {
+  tab = open_season(after_the_first_counts(246))
+  tab.click("Count Fill valve")
+  expect tab.texts(css("#running-out button"))
+    == ["Transfer 20 urgently · £15", "Order 20 now · £3"]
+}
+
+test "after two orders there are none left until next morning" {
+  tab = order_for_the_empty_bins()
+  expect tab.texts(css(".shortage"))[1] == "0 on record. 60 on order, due Thursday 06:00."
+  tab.click("Play")
+  wait(3100ms)
+  tab.click(css("[data-bin=bend_40]"))
+  expect tab.texts(css("#clock, #orders-left, dialog dd"))[..3]
+    == ["Monday 08:00 week 3 of 8", "0 orders left", "43"]
+  expect tab.texts(css("dialog button:disabled")) == ["None left today"]
+  tab.click("Close")
+  tab.click("Next morning")
+  expect tab.texts(css("#orders-left")) == ["2 orders left"]
+}
+
 test "play pauses on a flagged morning, unless it's told to keep going" {
   tab = open_tab("/")
 
@@ -100,12 +134,12 @@ test "a suggestion says so once its bin sells again" {
   expect tab.texts(css("#suggestions li:nth-child(3) b")) == ["It has sold since this morning."]
 }
 
-test "the last day promises no order for next morning, and its last hours no van" {
+test "the last day promises no order for next morning, and its last hours no van or order" {
   tab = open_tab("/")
   tab.store(:local, "stock-watch", `{"seed":4,"now":478}`)
   tab.reload()
   count_from_the_wall(tab, :solder)
-  expect tab.texts(css(".rounds button:disabled")) == ["Too late to arrive"]
+  expect tab.texts(css(".rounds button:disabled")) == List.filled(2, "Too late to arrive")
   expect tab.texts(css(".shortage")) == ["0 on record. Nothing is on order."]
 }
 

@@ -45,6 +45,17 @@ test "two tabs share one season, and only one of them runs the clock" {
   expect one.is_visible("Pause") and other.is_visible("Play")
 }
 
+test "two tabs can't both order for one shortage" {
+  one = open_tab("/")
+  other = open_tab("/")
+  one.click("Count Solder reel")
+  other.click("Order Solder reel")
+  for tab in [one, other] {
+    expect tab.is_disabled("Order Solder reel")
+    expect tab.texts(css("#orders-left, [data-bin=solder] .coming")) == ["1 order left", "+15"]
+  }
+}
+
 test "the season goes on when it can't be saved" {
   tab = open_tab("/")
   tab.set_storage_full(true)

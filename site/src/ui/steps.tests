@@ -15,6 +15,16 @@ pub fn rescue_the_solder() -> BrowserTab {
   tab
 }
 
+pub fn order_for_the_empty_bins() -> BrowserTab {
+  tab = open_tab("/")
+  for label in ["Solder reel", "Isolating valve"] {
+    tab.click("Count {label}")
+    tab.click("Order {label}")
+  }
+
+  tab
+}
+
 pub fn count_from_the_wall(tab: BrowserTab, fitting: Fitting) {
   tab.click(css("[data-bin={fitting.name}]"))
   tab.click(css("dialog [aria-label^=Count]"))
