@@ -37,6 +37,10 @@ pub view Guide() {
         "For {words.fee(Errand.transfer.pence)}, a van brings one carton in {van_hours} trading hours. You have {Errand.transfer.most_a_day} a day."
       </p>
       <p>
+        <b>"Order now, and don't wait for morning. "</b>
+        "For {words.fee(Errand.order.pence)}, this button rings the supplier for a bin that's below its reorder point, counting what's already on order. The cartons take their usual days, and come at the hour when you rang. You have {Errand.order.most_a_day} a day."
+      </p>
+      <p>
         <b>"A twin keeps score. "</b>
         "It meets the same plumbers and the same mistakes, and never counts. Your profit is {margin_percent}% of what you take beyond it, less what you spend."
       </p>

@@ -14,8 +14,9 @@ test "each key does what the guide says, except behind a dialog" with test_tabs 
   expect tab.is_visible("Pause")
 }
 
-test "the guide explains leads" with test_tabs {
+test "the guide explains leads and orders" with test_tabs {
   tab = open_tab("/")
   tab.press("?")
   expect tab.has_text(css("dialog"), "A walk-out can be a lead.")
+  expect tab.has_text(css("dialog"), "Order now, and don't wait for morning. For £3,")
 }

@@ -1,6 +1,8 @@
 import json
 import test_tabs { BrowserTab, css, open_tab, wait }
 import ../season/diary { Diary }
+import ../season/fixtures { left_alone }
+import ./steps { open_season }
 
 with test_tabs
 
@@ -62,4 +64,18 @@ test "the deputy makes the same decisions under Play, under Next morning and in 
   }
 
   expect tab.stored(:local, "stock-watch") == json.encode(Diary(Routine.deputy.play(4)))
+}
+
+test "her order is in her account and her standing, and her rivals have none" {
+  var season = left_alone(455)
+  season.order(:count, :solder)
+  season.order(:order, :solder)
+  season.run_until(480)
+  tab = open_season(season)
+  expect tab.texts(css("#report dl > div:nth-child(5) > *"))
+    == ["1 count, 0 transfers, 1 order", "−£7.00"]
+  notes = tab.texts(css("#report li .note"))
+  expect notes[0].ends_with(": 19 counts, 9 transfers, 134 saved")
+  expect notes[1].ends_with(" transfers, 109 saved")
+  expect notes[2].starts_with("This season: 1 count, 0 transfers, 1 order, ")
 }
