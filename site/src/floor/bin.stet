@@ -90,7 +90,8 @@ pub spec fn Bin.has_same_stock(self, before: Bin) -> Bool {
 }
 
 internal fn Bin.reorder(edit self, hour: Int, is_errand: Bool = false) {
-  claim @card.is_reviewed(old @card.awaited, hour) and @has_same_stock(old self)
+  claim @card.is_reviewed(old @card.awaited, hour, is_errand: is_errand)
+    and @has_same_stock(old self)
 
   @card.reorder(hour, is_errand: is_errand)
 }

@@ -193,6 +193,10 @@ pub fn Stockroom.send_van(edit self, hour: Int, fitting: Fitting) {
 
 // Gives one bin the review that it would otherwise wait until morning for.
 pub fn Stockroom.order_now(edit self, hour: Int, fitting: Fitting) {
+  spec before = old @bin(fitting)
+  claim @bin(fitting).card.is_reviewed(before.card.awaited, hour, is_errand: true)
+  claim @bin(fitting).has_same_stock(before) and @differs_only_in(fitting, old self)
+
   @bins[Int(fitting)].reorder(hour, is_errand: true)
 }
 
@@ -204,7 +208,10 @@ pub fn Stockroom.reorder(edit self, hour: Int) {
   }
 
   // A bin that's short gets one order, of the fewest cartons, and no van.
-  claim every i, before in old @bins { @bins[i].card.is_reviewed(before.card.awaited, hour) }
+  claim every i, before in old @bins {
+    @bins[i].card.is_reviewed(before.card.awaited, hour, is_errand: false)
+  }
+
   claim every i, before in old @bins { @bins[i].has_same_stock(before) }
   claim @gains_only_by_delivery(old self)
 

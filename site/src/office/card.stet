@@ -109,7 +109,9 @@ pub spec fn Card.orders_rung_in(self) -> Int {
 }
 
 pub spec fn Card.has_same_errands(self, before: Card) -> Bool {
-  @counts_made() == before.counts_made() and @vans_sent() == before.vans_sent() and @orders_rung_in() == before.orders_rung_in()
+  @counts_made() == before.counts_made()
+    and @vans_sent() == before.vans_sent()
+    and @orders_rung_in() == before.orders_rung_in()
 }
 
 fn Card.post(edit self, hour: Int, movement: Movement, change: Int) {
@@ -121,7 +123,16 @@ fn Card.place(edit self, source: Source, cartons: Cartons, placed: Int, due: Int
   // Every order is placed here, so no code can order what's already on its way.
   proved require if source == :supplier { @shortage(@awaited) > 0 } else { not @awaits_van() }
 
-  order = Order { source, is_errand, cartons, placed, due, recorded: @recorded, on_order: @on_order() }
+  order = Order {
+    source,
+    is_errand,
+    cartons,
+    placed,
+    due,
+    recorded: @recorded,
+    on_order: @on_order(),
+  }
+
   @awaited.push(order)
 }
 
@@ -190,12 +201,13 @@ spec fn Card.is_noted_on(self, order: Order, earlier: [Order], hour: Int) -> Boo
 // Whether a review at this hour added just what it should to the `earlier` orders. That's nothing
 // unless there was a shortage, and then one order to the supplier, of the fewest cartons that cover
 // it. Every caller up to the season claims this, so that none of them can add an order of its own.
-pub spec fn Card.is_reviewed(self, earlier: [Order], hour: Int) -> Bool {
+pub spec fn Card.is_reviewed(self, earlier: [Order], hour: Int, is_errand: Bool) -> Bool {
   shortage = @shortage(earlier)
   if shortage <= 0 { return @awaited == earlier }
   order = @awaited.last() else return false
   @awaited == earlier + [order]
     and order.source == :supplier
+    and order.is_errand == is_errand
     and shortage <= order.cartons * @fitting.carton < shortage + @fitting.carton
     and @is_noted_on(order, earlier, hour)
     and order.due == hour + @fitting.lead_days * calendar.hours_a_day
@@ -203,7 +215,7 @@ pub spec fn Card.is_reviewed(self, earlier: [Order], hour: Int) -> Bool {
 
 // A review leaves no shortage, and does nothing without one, so none can be ordered twice.
 pub fn Card.reorder(edit self, hour: Int, is_errand: Bool = false) {
-  claim @is_reviewed(old @awaited, hour)
+  claim @is_reviewed(old @awaited, hour, is_errand: is_errand)
 
   // Nothing is ordered if the record and what's already on order reach the reorder point.
   claim if old @shortage(@awaited) <= 0 { identical(self, old self) }

@@ -159,3 +159,12 @@ pub proof fn advice_ignores_the_shelves(one: Season, other: Season, fitting: Fit
   filter_same(Fitting.all, it => needs_transfer(one, it), it => needs_transfer(other, it))
   filter_same(Fitting.all, it => is_running_out(one, it), it => is_running_out(other, it))
 }
+
+// The "Order now" button gives no shelf away, in what it offers or in why it's disabled.
+pub proof fn orders_ignore_the_shelves(one: Season, other: Season, fitting: Fitting) {
+  require look_alike(one, other) and one.decisions == other.decisions
+  require one.script.visits.size == other.script.visits.size
+  claim one.refusal(:order, fitting) == other.refusal(:order, fitting)
+  claim one.branch.bin(fitting).card.cartons_short()
+    == other.branch.bin(fitting).card.cartons_short()
+}

@@ -8,13 +8,15 @@ import ./season { Decision, Season }
 
 // Returns none if she has mended none of the bins that the twin was short of.
 pub fn decision_behind(season: Season, call: Call) -> Decision? {
+  claim if result is some(decision) { decision.errand != :order }
+
   peek.missing(call.twin)
     .filter_map(fitting => remedy(season.branch.bin(fitting).card, call.hour))
     .max_by(it => it.hour)
 }
 
 // A transfer has the credit until the next morning's order could have come. After that it goes to
-// the count that wrote off most, since that's what got the fitting reordered. No order has it.
+// the count that wrote off most, since that's what got the fitting reordered.
 fn remedy(card: Card, hour: Int) -> Decision? {
   transfer = latest_transfer(card, hour) else return largest_write_off(card, hour)
   supplier_hours = (card.fitting.lead_days + 1) * calendar.hours_a_day

@@ -19,6 +19,7 @@ pub fn Routine.begin_hour(self, edit season: Season) {
       or (errand == :transfer and fittings == advice.to_transfer(current))
   }
 
+  claim before ask_for(_, errand, _) { errand != :order }
   claim never uses Season.order except [ask_for, count_suspects]
   claim never uses Season.advance
 

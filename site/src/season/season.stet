@@ -52,9 +52,9 @@ pub type Season {
           + @decisions.count(it => it.errand == errand and it.fitting == fitting)
     }
   }
-  // Every van that's charged for is due while there's still a plumber to serve.
+  // Every van or order that's charged for is due while there's still a plumber to serve.
   claim every decision in @decisions {
-    if decision.errand == :transfer { decision.hour + van_hours < @script.visits.size }
+    decision.hour + hours_taken(decision.errand, decision.fitting) < @script.visits.size
   }
   // The twin has the same luck, so the two only ever differ because of a decision.
   claim if @decisions.is_empty() {
@@ -123,7 +123,7 @@ spec fn has_begun(room: Stockroom, before: Stockroom, hour: Int) -> Bool {
   every i, bin in before.bins {
     room.bins[i].card.has_booked_in(bin.card, bin.card.due_by(hour), hour)
       and if calendar.is_morning(hour) {
-        room.bins[i].card.is_reviewed(bin.card.due_after(hour), hour)
+        room.bins[i].card.is_reviewed(bin.card.due_after(hour), hour, is_errand: false)
       } else {
         room.bins[i].card.awaited == bin.card.due_after(hour)
       }
@@ -291,11 +291,23 @@ pub fn Season.order(edit self, errand: Errand, fitting: Fitting) {
       and @branch.bin(fitting).has_same_stock(before)
   }
 
+  claim if succeeds and errand == :order {
+    @branch.bin(fitting).card.is_reviewed(before.card.awaited, @now(), is_errand: true)
+      and @branch.bin(fitting).has_same_stock(before)
+  }
+
+  // She never pays the supplier for nothing, for what's coming anyway, or for what nobody can buy.
+  claim if succeeds and errand == :order {
+    @branch.bin(fitting).card.awaited.get(before.card.awaited.size) is some(placed)
+      and before.card.shortage(before.card.awaited) > 0
+      and @now() < placed.due < @script.visits.size
+  }
+
   claim @branch.differs_only_in(fitting, old @branch)
 
-  // One count acts on every lead, by the correction that was logged, and a van on none.
+  // One count acts on every lead, by the correction that was logged, and other errands on none.
   claim @leads.size == old @leads.size
-  claim if errand == :transfer { identical(@leads, old @leads) }
+  claim if errand != :count { identical(@leads, old @leads) }
   claim if succeeds and errand == :count and @branch.bin(fitting).card.ledger.last() is some(line) {
     every i, earlier in old @leads {
       @leads[i].has_heard(earlier, Correction { hour: @now(), fitting, change: line.change })

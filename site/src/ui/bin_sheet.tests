@@ -90,12 +90,14 @@ test "an order comes at the hour when it was placed, and may be a carton short" 
   tab.click("Play")
   wait(9100ms)
   tab.click(css("[data-bin=fill_valve]"))
-  expect tab.texts(css("#clock, dialog dd"))[..4] == ["Wednesday 12:00 week 4 of 8", "13", "11", "20"]
+  expect tab.texts(css("#clock, dialog dd"))[..4]
+    == ["Wednesday 12:00 week 4 of 8", "13", "11", "20"]
   tab.click("Close")
   wait(1600ms)
   expect tab.has_text(css("#goods-in"), "20 × Fill valve")
   tab.click(css("[data-bin=fill_valve]"))
-  expect tab.texts(css("#clock, dialog dd"))[..4] == ["Wednesday 13:00 week 4 of 8", "33", "11", "0"]
+  expect tab.texts(css("#clock, dialog dd"))[..4]
+    == ["Wednesday 13:00 week 4 of 8", "33", "11", "0"]
 }
 
 test "the last order that can be placed is due with the last plumber" {

@@ -88,12 +88,12 @@ pub fn errands(score: Score) -> Text {
 }
 
 pub table refusal(why: Refusal) -> Str {
-  :season_over     => "The season is over"
-  :counted_today   => "Counted today"
-  :van_on_the_road => "Van on the road"
+  :season_over      => "The season is over"
+  :counted_today    => "Counted today"
+  :van_on_the_road  => "Van on the road"
   :enough_on_record => "Enough on record"
-  :too_late        => "Too late to arrive"
-  :none_left_today => "None left today"
+  :too_late         => "Too late to arrive"
+  :none_left_today  => "None left today"
   :already_on_order => "Already on order"
 }
 
