@@ -94,6 +94,18 @@ test "a shortage that an order or a van covers isn't ordered again, by her or ne
   expect season.branch.bin(:flux).card.on_order() == 15 and season.decisions.size == 2
 }
 
+test "an order is for just the part of a shortage that isn't on order yet" {
+  var season = with_flux(Stocktake { recorded: 1, real: 40 })
+  has_ordered = each(false, true)
+  if has_ordered { season.order(:order, :flux) }
+
+  // The record falls to −5, which is 16 short of the reorder point. A carton holds 15.
+  season.run_until(6)
+  season.order(:order, :flux)
+  cartons: List<Int> = if has_ordered { [1, 1] } else { [2] }
+  expect season.branch.bin(:flux).card.awaited.map(it => Int(it.cartons)) == cartons
+}
+
 type Pause = Int where 0 <= it <= 40
 
 test "whatever the manager does, the supplier is only asked to cover a new shortage" (
