@@ -29,3 +29,29 @@ Each of these follows a stated rule or gap, but could mislead or cost the manage
 4. **A short delivery is an empty one.** All 3,569 supplier's deliveries in 40 random seasons were of one carton. So about one £3 order in fourteen brings nothing, as in the ticket's case 5. The guide's paragraph on "Order now" doesn't say so.
 5. **The order of two presses decides whether she can have both a van and an order.** Count Solder reel on the first morning. Order and then Transfer both go through, but after Transfer the order says "Already on order". The ticket would allow it, and README.md explains why it's refused.
 6. **The P key dismisses the deputy if it's pressed straight after choosing him.** The menu still has the focus, so P picks "Pause for me" and Play doesn't start. That's how a browser's menus work, but the guide lists P as "Play or pause".
+
+## 2027-01-08, second review, of afc0ced
+
+**No bug found.** This review looked where the one above didn't, and didn't retry that one's bug.
+
+**Tried in Chromium:**
+
+- *Stale figures:* 11 seasons of random play. At 103 points the page showed just what it showed after a reload, apart from its toasts.
+- *The books:* on the released site, 8 seasons of random errands, reading every page of five books and of all 24 ledgers. The saved sales, the fees and the report added up, and so did each record and shelf. The ticket's cases 4 and 6 held there.
+- *Saves:* cut short, empty, out of range, with a negative or huge seed, two bad ones in a row, and storage switched off. The page warned of each that it couldn't read or write, and kept a copy of each bad one.
+- *Accidents:* keys while a sheet or a question is open, typing a search during Play, and double clicks on a bin, on Close and on starting again. None spent money or lost a season. A new season in a second window, while the first played at 12×, held in 30 tries of 30.
+- *The rest:* hidden columns, a filter whose last row goes, a late page of a book across a restart, small phones, and a processor four times slower.
+
+**Tried on the rules:** 300 seasons each for the deputy, the rota and a manager who does nothing. None panicked. The deputy always made a profit, and the rota never beat him.
+
+### For the owner to decide
+
+None of these breaks a stated rule. Reach a season as the review above says.
+
+1. **A screen reader isn't given an errand's fee, or why it's disabled, in the button's name.** On the first morning, open Solder reel's sheet. The button that shows "Enough on record" is named just "Order Solder reel", and the one that shows "Transfer 15 urgently · £15" just "Transfer Solder reel". Neither has a description. This is from Chromium's accessibility tree, and wasn't tried with a real screen reader.
+2. **"The twin lacked" leaves out a sale that lacked two fittings.** Let the deputy play all of `{"seed":2}`. The filter's "Solder reel" has 4 saved sales, though the twin lacked solder in 9. The other 5 are under a choice of their own, "15 mm coupler, Solder reel". In 300 of the deputy's seasons, 7% of saved sales lacked more than one fitting.
+3. **A search for a day brings up other days.** At `{"seed":4,"now":480}`, search Every plumber for "Mon wk 1". Twelve plumbers came that day, but it finds 75, and the whole first page is from week 8. Each word is matched by itself, so the 1 also matches a time or a price.
+4. **The deputy sends his two vans in shelf order, whatever the need.** In `{"seed":9}`, switch him on. They go to 15 mm elbow, with 2 left, and 22 mm coupler, with 1. Isolating valve, which he has just found bare, gets none, and Hamish walks away for it at 16:00. He passed over a record of zero for one above zero 39 times in 300 seasons.
+5. **"Secretly empty" leaves out a bin with too little for any plumber.** At `{"seed":0,"now":480}`, the report says "You leave 5 bins secretly empty". It omits 15 mm coupler, which has 1 on the shelf and 57 on record, though nobody asks for fewer than 2. Dev walked away for it that morning. There were 221 such bins at the end of 300 idle seasons.
+6. **A silent bin's row keeps its warning and its old record after a count.** In the first season, count the three listed bins, skip to Thursday, and count 15 mm coupler. Its row still says "Suspiciously silent" and "with 44 on record", just above "Found 39". The list is meant to stand all day, but a suspect's row does change.
+7. **The top bar is too wide for a phone of 320 pixels.** It needs 332, and the guide's button hangs over its edge.
