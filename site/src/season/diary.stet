@@ -4,16 +4,68 @@ import json { Json }
 import ../calendar { handover, season_end }
 import ./season { Decision, Season }
 
-pub data Diary { seed: Int, now: Int = handover, decisions: List<Decision> = [] }
-pub Diary is Json
-
-pub fn Diary.new(season: Season) -> Diary {
-  Diary { seed: season.seed(), now: season.now(), decisions: season.decisions }
+pub data Diary {
+  seed: Int,
+  now: Int = handover,
+  decisions: List<Decision> = [],
+  // How many seasons came before. It tells a second try at a seed from a stale save of the first.
+  restarts: Int = 0,
 }
 
-// Whether this is the same season as `earlier`, played at least as far.
-pub fn Diary.follows_on_from(self, earlier: Diary) -> Bool {
-  @seed == earlier.seed and @now >= earlier.now and @decisions.starts_with(earlier.decisions)
+pub Diary is Json
+
+pub fn Diary.new(season: Season, restarts: Int = 0) -> Diary {
+  Diary { seed: season.seed(), now: season.now(), decisions: season.decisions, restarts }
+}
+
+pub fn Diary.is_same_season(self, other: Diary) -> Bool {
+  @seed == other.seed and @restarts == other.restarts
+}
+
+// When two tabs save at once, the diary that's further on stands.
+pub fn Diary.is_ahead_of(self, other: Diary) -> Bool {
+  // No clock goes back, and no season comes back once it's been given up.
+  claim if @is_same_season(other) and @now != other.now { result == (@now > other.now) }
+  claim if @restarts != other.restarts { result == (@restarts > other.restarts) }
+
+  // A tab that has only played on from this diary is never overruled by it.
+  claim if @is_same_season(other)
+      and other.now >= @now
+      and other.decisions.starts_with(@decisions) {
+    not result
+  }
+
+  if not @is_same_season(other) { return @restarts > other.restarts }
+  if @now != other.now { return @now > other.now }
+  if @decisions.size != other.decisions.size { return @decisions.size > other.decisions.size }
+
+  // Either would do, so long as both tabs pick the same one.
+  for i, ours in @decisions {
+    if ours != other.decisions[i] { return sort_key(ours) < sort_key(other.decisions[i]) }
+  }
+
+  false
+}
+
+fn sort_key(decision: Decision) -> (Int, Int, Int) {
+  (decision.hour, Int(decision.errand), Int(decision.fitting))
+}
+
+// The errands that a tab would lose by taking the other diary.
+pub fn Diary.missing_from(self, other: Diary) -> List<Decision> {
+  claim every decision: Decision {
+    result.count(it => it == decision) == max(
+      @decisions.count(it => it == decision) - other.decisions.count(it => it == decision),
+      0,
+    )
+  }
+
+  var missing = copy @decisions
+  for kept in other.decisions {
+    if missing.find(kept) is some(place) { _ = missing.remove(place) }
+  }
+
+  missing
 }
 
 // Returns none if no season could have been played this way.

@@ -45,13 +45,42 @@ test "a diary with an order that couldn't have been placed is refused, even if i
   expect Diary { ..diary, decisions: [count, order, order] }.replay() is none
 }
 
-test "a diary only follows on from one with its seed, and with no hour or decision that it lacks" {
+test "a diary is ahead by its season, then its hour, and then its number of errands" {
   count = Decision { hour: 125, errand: :count, fitting: :flux }
   diary = Diary { seed: 1, now: 130, decisions: [count] }
-  expect diary.follows_on_from(diary) and diary.follows_on_from(Diary { seed: 1 })
-  expect not Diary { ..diary, seed: 2 }.follows_on_from(diary)
-  expect not Diary { ..diary, now: 129 }.follows_on_from(diary)
-  expect not Diary { ..diary, decisions: [] }.follows_on_from(diary)
+  ahead = each(
+    Diary { seed: 1, restarts: 1 },
+    Diary { seed: 2, restarts: 1 },
+    Diary { seed: 1, now: 131 },
+    Diary { ..diary, decisions: [Decision { ..count, fitting: :cement }, count] },
+  )
+  expect ahead.is_ahead_of(diary) and not diary.is_ahead_of(ahead)
+}
+
+// That way a seed that's put into the storage by hand is taken as it is.
+test "neither of two seeds is ahead, after as many restarts" {
+  (one, other) = (Diary { seed: 1, now: 130 }, Diary { seed: 2 })
+  expect not one.is_ahead_of(other) and not other.is_ahead_of(one)
+  expect not one.is_same_season(other)
+}
+
+test "of two different diaries of one hour, just one is ahead" (
+  shared: List<Decision>,
+  ours: Decision,
+  theirs: Decision,
+) {
+  one = Diary { seed: 1, decisions: shared + [ours] }
+  other = Diary { seed: 1, decisions: shared + [theirs] }
+  expect [one.is_ahead_of(other), other.is_ahead_of(one)].count(it => it)
+    == if ours == theirs { 0 } else { 1 }
+}
+
+test "an errand that both diaries have isn't missing, wherever it comes, unless it was run again" {
+  count = Decision { hour: 125, errand: :count, fitting: :flux }
+  order = Decision { ..count, errand: :order }
+  diary = Diary { seed: 1, decisions: [order, count, order] }
+  expect diary.missing_from(Diary { seed: 1, decisions: [count, order] }) == [order]
+  expect diary.missing_from(diary).is_empty()
 }
 
 // The page wrote this, and gave the figures below, before it had leads.

@@ -40,6 +40,7 @@ live diary = storage.slot(
 
 pub var overlay: Overlay? = none
 pub var season = restored(@diary.value)
+var restarts = @diary.value.restarts
 pub var is_playing = false
 pub var pace = Pace.slow
 pub var on_flag = OnFlag.pause
@@ -61,6 +62,13 @@ task run_clock {
   }
 }
 
+// A tab that opens on an unreadable save counts its seasons afresh, and mustn't seem to be behind.
+task forget_restarts {
+  run while @diary.is_unreadable
+
+  @restarts = 0
+}
+
 // A diary that can't be replayed counts as unreadable, so the slot keeps a copy of it.
 fn read_diary(text: Str) -> Diary? {
   saved = try json.try_decode<Diary>(text)
@@ -68,13 +76,29 @@ fn read_diary(text: Str) -> Diary? {
 }
 
 fn restored(saved: Diary) -> Season { saved.replay() else panic("the slot's diary was checked") }
-fn save() { @diary.set(Diary(@season)) }
+fn save() { @diary.set(Diary(@season, restarts: @restarts)) }
 
+// The browser has no lock on a save, so the other tab may not have seen this one's latest.
 fn follow_other_tab() {
   @is_playing = false
   if @diary.is_unreadable { return }
-  if not @diary.value.follows_on_from(Diary(@season)) { reset_controls() }
-  @season = restored(@diary.value)
+  (ours, theirs) = (Diary(@season, restarts: @restarts), @diary.value)
+  is_erased = @diary.found is none
+  if ours.is_ahead_of(theirs) and not is_erased {
+    save()
+    return
+  }
+
+  if is_erased or not ours.is_same_season(theirs) {
+    reset_controls()
+  } else {
+    for lost in ours.missing_from(theirs) {
+      toasts.show(words.cancelled(lost), kind: :warning, duration: 0s)
+    }
+  }
+
+  @season = restored(theirs)
+  @restarts = theirs.restarts
 }
 
 // A new season mustn't give its shelves away, or have its money spent by the last one's deputy.
@@ -155,6 +179,7 @@ pub fn skip_to_morning() {
 
 pub fn start_season(seed: Int) {
   @season = Season.at_handover(seed)
+  @restarts += 1
   reset_controls()
   save()
 }

@@ -134,3 +134,21 @@ test "whatever is wrong with another tab's save, neither it nor this tab's seaso
   expect tab.texts(css("#clock")) == ["Wednesday 06:00 week 3 of 8"]
   expect tab.stored(:local, "stock-watch.unread") == text
 }
+
+test "a new tab's errand stands after a save that couldn't be read, however many seasons came first" {
+  old_tab = open_tab("/")
+  start_over(old_tab, "New season")
+  old_tab.store(:local, "stock-watch", "nonsense")
+  new_tab = open_tab("/")
+  new_tab.click("Count Solder reel")
+  for tab in [old_tab, new_tab] {
+    expect tab.texts(css(".finding")) == ["Bin empty. Record corrected by −15."]
+  }
+}
+
+test "a save that's erased isn't written back" {
+  tab = rescue_the_solder()
+  tab.store(:local, "stock-watch", none)
+  expect tab.texts(css("#clock")) == ["Monday 06:00 week 3 of 8"]
+  expect tab.stored(:local, "stock-watch") is none and tab.count(css(".toast")) == 0
+}

@@ -4,7 +4,7 @@ import ../office/card { Card, Count }
 import ../office/lead { Suspicion, whole_point }
 import ../office/watch { Reading }
 import ../season/score { Score }
-import ../season/season { Refusal }
+import ../season/season { Decision, Refusal }
 
 pub fn money(pence: Int) -> Text {
   sign = if pence < 0 { "−" } else { "" }
@@ -85,6 +85,11 @@ pub fn coming(card: Card, now: Int) -> Text {
 pub fn errands(score: Score) -> Text {
   "{score.counts.with_noun("count", "counts")}, {score.transfers.with_noun("transfer", "transfers")}"
     + if score.orders > 0 { ", {score.orders.with_noun("order", "orders")}" } else { "" }
+}
+
+pub fn cancelled(decision: Decision) -> Text {
+  "The {decision.errand.name} of {decision.fitting.label} on {calendar.date_and_time(decision.hour)} "
+    + "was cancelled, because another window acted at the same moment. It cost nothing."
 }
 
 pub table refusal(why: Refusal) -> Str {
