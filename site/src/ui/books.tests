@@ -1,5 +1,6 @@
 import test_tabs { BrowserTab, css, open_tab, wait }
-import ./steps { count_from_the_wall, order_for_the_empty_bins, rescue_the_solder }
+import ../season/season { Season }
+import ./steps { count_from_the_wall, open_season, order_for_the_empty_bins, rescue_the_solder }
 
 with test_tabs
 
@@ -139,4 +140,26 @@ test "a solved lead names the count that did it" {
   tab.click("Count Isolating valve")
   expect top_row(tab)[3..] == ["Solved", "The count of Isolating valve on Mon wk 3, 06:00 (−61)"]
   expect tab.texts(css("#books td:nth-child(4)")).count(it => it == "Solved") == 3
+}
+
+test "a sale that her own order saved is thanks to that order, even if she then counted the bin" {
+  var season = Season.at_handover(2)
+  season.run_until(122)
+  season.order(:order, :solder)
+  if each(false, true) { season.order(:count, :solder) }
+  season.run_until(155)
+  row = top_row(open_season(season))
+  expect row[0] == "Wed wk 3, 16:00" and row[1].starts_with("Kwame")
+  expect row[4..] == ["The order on Mon wk 3", "£61.90"]
+}
+
+fn a_week_after_ordering() -> BrowserTab {
+  tab = order_for_the_empty_bins()
+  for _ in 0..5 { tab.click("Next morning") }
+  tab
+}
+
+test "a count that led to her order still has the thanks" {
+  expect a_week_after_ordering().texts(css("#books td:nth-child(5)"))
+    == List.filled(7, "The count on Mon wk 3")
 }
