@@ -1,14 +1,41 @@
 // Which of the manager's decisions lies behind a saved sale. The twin settles whether a sale was
 // saved, but several decisions may have helped, so this is a best guess at the main one.
 import ../calendar
+import ../catalogue { Fitting }
 import ../floor/peek
 import ../office/card { Card, Count, Order }
 import ./call { Call }
 import ./season { Decision, Season }
 
+// Her own orders of this fitting that had been booked in by this hour.
+spec fn own_orders(season: Season, fitting: Fitting, hour: Int) -> [Order] {
+  season.branch.bin(fitting).card.received
+    .filter(it => it.is_errand and it.source == :supplier and it.due <= hour)
+}
+
 // Returns none if she has mended none of the bins that the twin was short of.
 pub fn decision_behind(season: Season, call: Call) -> Decision? {
-  claim if result is some(decision) { decision.errand != :order }
+  spec lacking = peek.missing(call.twin)
+  spec has_remedy = any fitting in lacking {
+    remedy(season.branch.bin(fitting).card, call.hour) is not none
+  }
+
+  // A count or a transfer always comes first.
+  claim has_remedy == (result is some(decision) and decision.errand != :order)
+
+  // Otherwise no order of hers is passed over, for nothing or for an earlier one.
+  claim has_remedy or every fitting in lacking {
+    every order in own_orders(season, fitting, call.hour) {
+      result is some(decision) and decision.hour >= order.placed
+    }
+  }
+
+  // She's never thanked for an order that wasn't hers, came too late, or was for something else.
+  claim if result is some(decision) and decision.errand == :order {
+    lacking.has(decision.fitting) and any order in own_orders(season, decision.fitting, call.hour) {
+      order.placed == decision.hour
+    }
+  }
 
   peek.missing(call.twin)
     .filter_map(fitting => remedy(season.branch.bin(fitting).card, call.hour))
