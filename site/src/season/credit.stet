@@ -37,9 +37,19 @@ pub fn decision_behind(season: Season, call: Call) -> Decision? {
     }
   }
 
-  peek.missing(call.twin)
-    .filter_map(fitting => remedy(season.branch.bin(fitting).card, call.hour))
+  missing = peek.missing(call.twin)
+  remedies = missing.filter_map(fitting => remedy(season.branch.bin(fitting).card, call.hour))
+  if not remedies.is_empty() { return remedies.max_by(it => it.hour) }
+  missing
+    .filter_map(fitting => latest_order(season.branch.bin(fitting).card, call.hour))
     .max_by(it => it.hour)
+}
+
+fn latest_order(card: Card, hour: Int) -> Decision? {
+  order = try card.received
+    .filter(it => it.source == :supplier and it.is_errand and it.due <= hour)
+    .max_by(it => it.placed)
+  Decision { hour: order.placed, errand: :order, fitting: card.fitting }
 }
 
 // A transfer has the credit until the next morning's order could have come. After that it goes to

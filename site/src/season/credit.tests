@@ -80,3 +80,19 @@ test "whatever has the credit was really decided, and had brought stock in by th
     expect brought.any(it => it.due <= call.hour)
   }
 }
+
+test "her order has the credit from when it's booked in, and the morning's order never has" {
+  var season = with_flux(Stocktake { recorded: 5, real: 0 })
+  is_hers = each(true, false)
+  if is_hers { season.order(:order, :flux) }
+  season.run_until(60)
+  card = season.branch.bin(:flux).card
+  order: Decision? = if is_hers {
+    Decision { hour: 0, errand: :order, fitting: :flux }
+  } else {
+    none
+  }
+
+  expect latest_order(card, 23) is none and not card.received.is_empty()
+  expect [24, 59].all(hour => latest_order(card, hour) == order)
+}
