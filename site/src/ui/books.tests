@@ -1,4 +1,5 @@
 import test_tabs { BrowserTab, css, open_tab, wait }
+import ../season/routine { Routine }
 import ../season/season { Season }
 import ./steps { count_from_the_wall, open_season, order_for_the_empty_bins, rescue_the_solder }
 
@@ -160,6 +161,37 @@ fn a_week_after_ordering() -> BrowserTab {
 }
 
 test "a count that led to her order still has the thanks" {
-  expect a_week_after_ordering().texts(css("#books td:nth-child(5)"))
-    == List.filled(7, "The count on Mon wk 3")
+  expect cells(a_week_after_ordering(), 5) == List.filled(7, "The count on Mon wk 3")
+}
+
+fn open_the_twin_lacked(tab: BrowserTab) {
+  tab.click(css("#books button:not(th *)", text: "The twin lacked"))
+}
+
+fn choices(tab: BrowserTab) -> List<Text> { tab.texts(css("#books label:has([type=checkbox])")) }
+
+fn cells(tab: BrowserTab, column: Int) -> List<Text> {
+  tab.texts(css("#books td:nth-child({column})"))
+}
+
+test "each choice of what the twin lacked is one fitting, and has every sale that lacked it" {
+  set_time_limit(120s)
+  tab = open_season(Routine.deputy.play(2))
+  open_the_twin_lacked(tab)
+  expect choices(tab) == [
+    "15 mm coupler 5", "15 mm tee 70", "22 mm coupler 23", "22 mm elbow 1", "32 mm bend 4",
+    "Basin flexi 32", "Bottle trap 12", "Flush valve 20", "Radiator TRV 17", "Solder reel 9",
+  ]
+  for choice in ["Solder reel 9", "15 mm coupler 5"] {
+    tab.click(css("#books label", text: choice))
+    expect cells(tab, 4).sorted()
+      == List<Text>.filled(5, "15 mm coupler, Solder reel") + List<Text>.filled(4, "Solder reel")
+  }
+}
+
+test "a sale that no errand lies behind is still a knock-on effect" {
+  rows = book_rows.saved(Routine.deputy.play(2))
+  expect rows.size == 176
+  expect rows.filter(it => it.hour == 302 and it.plumber.starts_with("Imran")).map(it => it.thanks)
+    == ["A knock-on effect"]
 }
