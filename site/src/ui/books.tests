@@ -1,4 +1,7 @@
 import test_tabs { BrowserTab, css, open_tab, wait }
+import ../calendar
+import ../catalogue { Fitting }
+import ../floor/peek
 import ../season/routine { Routine }
 import ../season/season { Season }
 import ./steps { count_from_the_wall, open_season, order_for_the_empty_bins, rescue_the_solder }
@@ -194,4 +197,29 @@ test "a sale that no errand lies behind is still a knock-on effect" {
   expect rows.size == 176
   expect rows.filter(it => it.hour == 302 and it.plumber.starts_with("Imran")).map(it => it.thanks)
     == ["A knock-on effect"]
+}
+
+test "in any season, what the twin lacked is counted and shown as the plumbers' calls have it" {
+  set_time_limit(120s)
+  season = each(Routine.deputy, :rota).play(each(5, 6, 8))
+  saved = season.calls.filter(it => it.verdict() == :saved).reversed()
+  lacked = Fitting.all.filter(fitting => saved.any(it => peek.missing(it.twin).has(fitting)))
+  labels = Map.of(lacked, fitting => {
+    (fitting, "{fitting.label} {saved.count(it => peek.missing(it.twin).has(fitting))}")
+  })
+
+  tab = open_season(season)
+  open_the_twin_lacked(tab)
+  expect choices(tab).sorted() == labels.values().sorted()
+
+  // Ticking all that the hardest sale lacked shows whether a sale can come up twice.
+  hardest = saved.max_by(it => peek.missing(it.twin).size) else panic("nothing was saved")
+  ticked = peek.missing(hardest.twin)
+  expect ticked.size > 1
+  for fitting in ticked { tab.click(css("#books label", text: labels[fitting])) }
+  shown = saved.filter(call => peek.missing(call.twin).any(it => ticked.has(it)))
+  first_page = shown[..min(shown.size, 10)]
+  expect cells(tab, 1) == first_page.map(it => calendar.date_and_time(it.hour))
+  expect cells(tab, 4)
+    == first_page.map(call => peek.missing(call.twin).map(it => it.label).join(", "))
 }
