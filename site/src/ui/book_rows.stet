@@ -9,7 +9,16 @@ import ../season/call { Call }
 import ../season/credit
 import ../season/season { Season }
 
-pub data SavedRow { hour: Int, plumber: Text, list: Text, lacking: Text, thanks: Text, pence: Int }
+pub data SavedRow {
+  hour: Int,
+  plumber: Text,
+  list: Text,
+  // The table's filter makes a choice of each item in a list.
+  lacking: List<Text>,
+  thanks: Text,
+  pence: Int,
+}
+
 pub data LostRow { hour: Int, plumber: Text, essentials: Text, lacking: Text, pence: Int }
 pub data CallRow { hour: Int, plumber: Text, outcome: Text, pence: Int }
 pub data CountRow { hour: Int, fitting: Text, recorded: Int, found: Int, change: Int }
@@ -44,7 +53,7 @@ pub fn saved(season: Season) -> List<SavedRow> {
       hour: call.hour,
       plumber: "{visit.plumber} · {visit.job}",
       list: listed(visit.list.filter((fitting, _) => not peek.missing(call.here).has(fitting))),
-      lacking: labels(peek.missing(call.twin)),
+      lacking: peek.missing(call.twin).map(it => "{it.label}"),
       thanks: thanks(season, call),
       pence: call.here.pence,
     }
