@@ -2,6 +2,7 @@ import test_tabs { BrowserTab, css, open_tab, wait }
 import ../calendar
 import ../catalogue { Fitting }
 import ../floor/peek
+import ../season/fixtures { left_alone }
 import ../season/routine { Routine }
 import ../season/season { Season }
 import ./steps { count_from_the_wall, open_season, order_for_the_empty_bins, rescue_the_solder }
@@ -222,4 +223,32 @@ test "in any season, what the twin lacked is counted and shown as the plumbers' 
   expect cells(tab, 1) == first_page.map(it => calendar.date_and_time(it.hour))
   expect cells(tab, 4)
     == first_page.map(call => peek.missing(call.twin).map(it => it.label).join(", "))
+}
+
+fn search(tab: BrowserTab, text: Str) {
+  tab.type(css("#books input[type=search]"), text)
+  wait(1s)
+}
+
+test "a search for a day or a week finds just its plumbers, and other words narrow that" {
+  set_time_limit(120s)
+  tab = open_season(left_alone(calendar.season_end))
+  tab.click("Every plumber")
+  search(tab, "Mon wk 1")
+  expect tab.is_visible("1–10 of 12") and cells(tab, 1).all(it => it.starts_with("Mon wk 1,"))
+  search(tab, "wk 3")
+  expect tab.is_visible("1–10 of 60")
+  search(tab, "Mon wk 9")
+  expect tab.is_visible("No results") and not tab.is_visible("Nobody has called yet.")
+  search(tab, "mon wk 8 walked")
+  expect cells(tab, 1) == ["Mon wk 8, 17:00", "Mon wk 8, 11:00", "Mon wk 8, 06:00"]
+}
+
+test "a search for a day finds it in any column" {
+  set_time_limit(120s)
+  tab = a_week_after_ordering()
+  search(tab, "Mon wk 3")
+  expect cells(tab, 5).size == 7
+  search(tab, "Thu wk 3")
+  expect cells(tab, 1).map(it => "{it.first_bytes(8)}") == List.filled(3, "Thu wk 3")
 }
