@@ -1,3 +1,4 @@
+import fields
 import test_tabs { BrowserTab, css, open_tab, wait }
 import ../calendar
 import ../catalogue { Fitting }
@@ -251,4 +252,35 @@ test "a search for a day finds it in any column" {
   expect cells(tab, 5).size == 7
   search(tab, "Thu wk 3")
   expect cells(tab, 1).map(it => "{it.first_bytes(8)}") == List.filled(3, "Thu wk 3")
+}
+
+// No season reaches week 10, so the model can look for a date as plain text.
+fn rows_showing<T: fields.Fields>(rows: [T], hour_of: fn(T) -> Int, date: Str) -> Int {
+  rows.count(row => {
+    calendar.date(hour_of(row)).contains(date)
+      or fields.values(row).any(it => it.text.contains(date))
+  })
+}
+
+test "in every book, a day or a week finds as many rows as show it" {
+  set_time_limit(120s)
+  season = Routine.deputy.play(2)
+  book = Book.all[each(0..Book.all.size)]
+  tab = open_season(season)
+  tab.click(book.label)
+  for date in ["wk 1", "Wed wk 4", "Mon wk 6", "wk 9"] {
+    showing = match book {
+      :saved => rows_showing(book_rows.saved(season), it => it.hour, date)
+      :lost => rows_showing(book_rows.lost(season, false), it => it.hour, date)
+      :leads => rows_showing(lead_rows.all(season), it => it.hour, date)
+      :orders => rows_showing(book_rows.orders(season), it => it.hour, date)
+      :counts => rows_showing(book_rows.counts(season), it => it.hour, date)
+      :calls => rows_showing(book_rows.calls(season), it => it.hour, date)
+    }
+
+    search(tab, date.upper_ascii())
+    expect tab.is_visible(
+      if showing == 0 { "No results" } else { "1–{min(showing, 10)} of {showing}" }
+    )
+  }
 }
