@@ -17,8 +17,9 @@ pub fn week_of(hour: Int) -> Int { hour / hours_a_week + 1 }
 pub fn is_morning(hour: Int) -> Bool { hour % hours_a_day == 0 }
 
 pub fn weekday(hour: Int) -> Text { weekdays[day_of(hour).floor_mod(days_a_week)] }
+pub fn short_weekday(hour: Int) -> Text { weekday(hour).first_bytes(3) }
 pub fn clock(hour: Int) -> Text { "{(opening_time + hour % hours_a_day).zero_pad(2)}:00" }
-pub fn date(hour: Int) -> Text { "{weekday(hour).first_bytes(3)} wk {week_of(hour)}" }
+pub fn date(hour: Int) -> Text { "{short_weekday(hour)} wk {week_of(hour)}" }
 pub fn date_and_time(hour: Int) -> Text { "{date(hour)}, {clock(hour)}" }
 
 expect date_and_time(0) == "Mon wk 1, 06:00"

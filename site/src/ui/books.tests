@@ -284,3 +284,15 @@ test "in every book, a day or a week finds as many rows as show it" {
     )
   }
 }
+
+test "a search for a day leaves a filter all its choices, and they count that day's rows" {
+  tab = rescue_the_solder()
+  tab.click("Every plumber")
+  search(tab, "Mon wk 1")
+  tab.click(css("#books button:not(th *)", text: "Outcome"))
+  expect choices(tab) == ["Saved 0", "Sold 12", "Walked away 0"]
+  search(tab, "Mon wk 3")
+  expect choices(tab) == ["Saved 3", "Sold 7", "Walked away 2"]
+  tab.click(css("#books label", text: "Walked away 2"))
+  expect cells(tab, 3) == ["Walked away", "Walked away"]
+}

@@ -3,6 +3,7 @@
 import fields
 import extra/data_table { Column, Query }
 import ../calendar
+import ./date_search { dates_in }
 import ./words
 
 const rows_a_page = 10
@@ -30,6 +31,12 @@ fn line_for<T: fields.Fields + Owned + Copy>(row: T) -> Line<T> {
   Line { row, worded: fields.values(row).filter_map(worded).join(" ") }
 }
 
+fn shows_dates<T: fields.Fields>(row: T, dates: [Text]) -> Bool {
+  dates.all(
+    date => fields.values(row).any(field => dates_in(worded(field) else field.text).has(date))
+  )
+}
+
 fn line_column(column: Column) -> Column {
   Column { ..column, field: "row.{column.field}", also_shows: ["worded"] }
 }
@@ -46,10 +53,21 @@ pub view LogTable<T: fields.Fields + Owned + Copy>(
   is_compact: Bool = false,
 ) {
   var query = Query { page_size: rows_a_page }
+  live dates = dates_in(@query.search)
+  live lines = rows.map(row => line_for(row))
+  live line_columns = columns.map(line_column)
+
+  // A filter keeps the whole log's choices while a date narrows the rows, as in any other search.
+  live whole = data_table.table(@lines, line => row_id(line.row), @line_columns)
+  live dated_columns = @line_columns.map(column => {
+    if @dates.is_empty() or not column.filter { return column }
+    Column { ..column, options: @whole.filter_options(column) }
+  })
+
   live table = data_table.table(
-    rows.map(row => line_for(row)),
+    @lines.filter(line => shows_dates(line.row, @dates)),
     line => row_id(line.row),
-    columns.map(line_column),
+    @dated_columns,
     @query,
     default_sort: "-row.hour",
     on.query: @query = value,
