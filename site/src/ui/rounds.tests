@@ -238,3 +238,39 @@ test "a listed bin that's let off but is still silent says both" {
   expect tab.texts(css("#suggestions li:nth-child(2) :is(h3, .badge)"))
     == ["Bottle trap", "No longer suspected", "Suspiciously silent"]
 }
+
+test "a listed bin that's been counted drops the morning's warning, and keeps its place" {
+  set_time_limit(120s)
+  tab = open_tab("/")
+  for label in ["Solder reel", "Isolating valve", "32 mm bend"] { tab.click("Count {label}") }
+  expect tab.texts(css("#suggestions .badge")) == List.filled(3, "No longer suspected")
+  for _ in 0..3 { tab.click("Next morning") }
+  places = tab.texts(css("#suggestions h3"))
+  for label in ["15 mm coupler", "Lockshield"] { tab.click("Count {label}") }
+  if each(false, true) { tab.reload() }
+  expect tab.texts(css("#suggestions h3")) == places
+  expect tab.texts(css("#suggestions li:has(.finding)")) == [
+    "15 mm coupler Counted Found 39. Record corrected by −5.",
+    "Lockshield Counted Found 35, just as recorded.",
+  ]
+  expect tab.texts(css("#suggestions li:has(.badge.warning) :is(h3, .badge)"))
+    == ["32 mm bend", "Suspiciously silent"]
+}
+
+test "a counted bin that's flagged again that day says why, and keeps its finding" {
+  var season = Season.at_handover(18)
+  season.run_until(132)
+  tab = open_season(season)
+  place =
+    season.suggestions.find_where(it => it.fitting == :flush_valve) else panic("it's unlisted")
+  row = "#suggestions li:nth-child({place + 1})"
+  expect tab.texts(css("{row} .badge")) == ["Going quiet"]
+  tab.click("Count Flush valve")
+  finding = "Found 4. Record corrected by −21."
+  expect tab.texts(css("{row} :is(.badge, .finding)")) == ["Counted", finding]
+  tab.click("Play")
+  wait(3100ms)
+  expect tab.texts(css("#clock")) == ["Tuesday 08:00 week 3 of 8"]
+  expect tab.texts(css("{row} :is(.badge, .finding)")) == ["Suspected", finding]
+  expect tab.has_text(css(row), "from 1 walk-out")
+}
