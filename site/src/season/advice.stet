@@ -63,6 +63,33 @@ pub fn is_let_off(season: Season, listed: Reading) -> Bool {
   was_suspected and reading(season, listed.fitting).concern != :suspected
 }
 
+// The reading that a listed bin's row gives, or none if it has no reason left to give.
+pub fn grounds(season: Season, listed: Reading) -> Reading? {
+  spec latest = reading(season, listed.fitting)
+  spec is_counted = any decision in season.decisions {
+    decision.errand == :count
+      and decision.fitting == listed.fitting
+      and calendar.day_of(decision.hour) == calendar.day_of(season.now())
+  }
+
+  // Once a bin is counted, its row warns just when the wall does, and never of what's out of date.
+  claim if is_counted {
+    if latest.concern.is_flagged { result == latest } else { result is none }
+  }
+
+  // Nothing but a count, or the end of a suspicion, takes a row's reason away.
+  claim if not is_counted and not is_let_off(season, listed) {
+    result == if is_suspect(season, listed.fitting) { latest } else { listed }
+  }
+
+  current = reading(season, listed.fitting)
+  if is_let_off(season, listed) {
+    return if current.concern.is_flagged { current } else { none }
+  }
+
+  if current.concern == :suspected { current } else { listed }
+}
+
 fn may_count(season: Season, suspect: Reading) -> Bool {
   season.refusal(:count, suspect.fitting) is none
 }
@@ -141,6 +168,10 @@ pub proof fn advice_ignores_the_shelves(one: Season, other: Season, fitting: Fit
   claim suspects(one) == suspects(other)
   claim unlisted_suspects(one) == unlisted_suspects(other)
   claim every listed in one.suggestions { is_let_off(one, listed) == is_let_off(other, listed) }
+  claim if one.decisions == other.decisions {
+    every listed in one.suggestions { grounds(one, listed) == grounds(other, listed) }
+  }
+
   claim if one.decisions == other.decisions and one.is_over() == other.is_over() {
     next_suspect(one) == next_suspect(other)
   }

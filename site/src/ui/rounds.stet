@@ -99,18 +99,16 @@ view Suggestion(listed: Reading) {
 
 // The list stands all day, but what it says about suspicion is kept up to date.
 view Grounds(listed: Reading, children: view()) {
-  live current = advice.reading(session.season, listed.fitting)
   live is_let_off = advice.is_let_off(session.season, listed)
-  live shown = if @is_let_off or @current.concern == :suspected { @current } else { listed }
 
   if @is_let_off { <span class="badge">"No longer suspected"</span> }
-  if @is_let_off and not @current.concern.is_flagged {
-    <p class="note">"No open lead points to it now." children()</p>
-  } else {
-    <span class="badge" class.warning={@shown.concern.is_flagged}>
-      if @shown.concern == :routine { "Routine" } else { {@shown.concern.label} }
+  if advice.grounds(session.season, listed) is some(shown) {
+    <span class="badge" class.warning={shown.concern.is_flagged}>
+      if shown.concern == :routine { "Routine" } else { {shown.concern.label} }
     </span>
-    <p class="note">{words.reason(@shown)} children()</p>
+    <p class="note">{words.reason(shown)} children()</p>
+  } else {
+    <p class="note">"No open lead points to it now." children()</p>
   }
 }
 
