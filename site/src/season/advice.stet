@@ -83,7 +83,7 @@ pub fn grounds(season: Season, listed: Reading) -> Reading? {
   }
 
   current = reading(season, listed.fitting)
-  if is_let_off(season, listed) {
+  if is_let_off(season, listed) or season.done_today(:count).has(listed.fitting) {
     return if current.concern.is_flagged { current } else { none }
   }
 

@@ -97,7 +97,7 @@ view Suggestion(listed: Reading) {
   </li>
 }
 
-// The list stands all day, but what it says about suspicion is kept up to date.
+// The list stands all day, but a row follows its bin's count and any suspicion.
 view Grounds(listed: Reading, children: view()) {
   live is_let_off = advice.is_let_off(session.season, listed)
 
@@ -107,8 +107,10 @@ view Grounds(listed: Reading, children: view()) {
       if shown.concern == :routine { "Routine" } else { {shown.concern.label} }
     </span>
     <p class="note">{words.reason(shown)} children()</p>
-  } else {
+  } else if @is_let_off {
     <p class="note">"No open lead points to it now." children()</p>
+  } else {
+    <span class="badge">"Counted"</span>
   }
 }
 
