@@ -1,5 +1,7 @@
 # Reviews
 
+Since mended, by the owner's ticket: the first review's bug and its point 2, and the second's points 2, 3 and 6. The owner has left the other points as they are.
+
 ## 2027-01-08, of e8529a8
 
 **Tried in Chromium,** on the built page: double clicks on each kind of errand at desktop and phone widths, the keys, two windows at once, going Back to a stale tab, full storage, the books' search and filters across a new season, and the report.
