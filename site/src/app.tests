@@ -1,5 +1,5 @@
 import test_tabs { css, open_tab, role }
-import ./season/season { Season }
+import ./season/fixtures { left_alone }
 import ./ui/steps { open_season, rescue_the_solder }
 
 with test_tabs
@@ -45,8 +45,7 @@ test "at any width, every control is clear of the top bar when Shift+Tab reaches
 
 test "nineteen suspects take up little of a phone, and the last can still be counted" {
   set_time_limit(120s)
-  var season = Season.at_handover(41)
-  season.run_until(479)
+  season = left_alone(479, seed: 41)
   tab = open_season(season)
   tab.resize(360, 800)
   expect tab.count(css("#suspects button")) == 19

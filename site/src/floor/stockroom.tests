@@ -1,3 +1,5 @@
+import ./plumbers { wanting }
+
 // Every record says 10. The flux has secretly run out, and there are only two 22 mm tees.
 fn stockroom() -> Stockroom {
   Stockroom(fitting => Stocktake {
@@ -8,10 +10,6 @@ fn stockroom() -> Stockroom {
       else => 10
     },
   })
-}
-
-fn wanting(lines: [(Fitting, Need)]) -> Visit {
-  Visit { plumber: "Ann", job: "Test", list: Map.of(lines, line => line) }
 }
 
 fn record_and_shelf(room: Stockroom, fitting: Fitting) -> (Int, Int) {

@@ -1,9 +1,8 @@
 import ../catalogue { Fitting }
 import ../floor/peek
+import ./fixtures { Pause }
 import ./score { Score }
 import ./season { Errand }
-
-type Pause = Int where 0 <= it <= 40
 
 test "a saved diary brings back the same season" (
   seed: u16,

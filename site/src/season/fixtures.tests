@@ -1,8 +1,12 @@
+import ../catalogue { Fitting }
+import ../floor/plumbers { wanting }
 import ../floor/script { Script }
 import ../floor/stockroom { Stockroom, Stocktake }
-import ../floor/visit { Need, Quantity, Visit }
+import ../floor/visit { Need, Visit }
 import ./season { Season }
-import ../catalogue { Fitting }
+
+// How many hours pass between two errands, in a generated season.
+pub type Pause = Int where 0 <= it <= 40
 
 // The flux's record says 500, and its shelf is bare.
 pub fn without_flux() -> Season { with_flux(Stocktake { recorded: 500, real: 0 }) }
@@ -10,7 +14,6 @@ pub fn without_flux() -> Season { with_flux(Stocktake { recorded: 500, real: 0 }
 // For five days, every plumber needs a reel of solder at £21.50 and a tin of flux at £9.40. Every
 // other bin has 500, as recorded.
 pub fn with_flux(flux: Stocktake) -> Season {
-  list = Map.of([Fitting.solder, :flux], fitting => (fitting, Need(1)))
   Season(Script {
     seed: 0,
     opening: Stockroom(fitting => if fitting == :flux {
@@ -18,20 +21,15 @@ pub fn with_flux(flux: Stocktake) -> Season {
     } else {
       Stocktake { recorded: 500, real: 500 }
     }),
-    visits: List.filled(60, Visit { plumber: "Ann", job: "Test", list }),
+    visits: List.filled(60, wanting([(:solder, Need(1)), (:flux, Need(1))])),
   })
-}
-
-// A plumber who must have all of these.
-pub fn wanting(lines: [(Fitting, Quantity)]) -> Visit {
-  Visit { plumber: "Ann", job: "Test", list: Map.of(lines, line => (line.0, Need(line.1))) }
 }
 
 // The first plumber needs 4 lockshields and a TRV, and would like some tape, of which there's none.
 // The `later` ones follow, and then for a week they only buy flux. Every other bin has 20.
 pub fn with_lockshields(lockshields: Stocktake, later: [Visit]) -> Season {
-  var first = wanting([(:lockshield, 4), (:radiator_valve, 1)])
-  first.list[:ptfe_tape] = Need(1, is_essential: false)
+  tape = Need(1, is_essential: false)
+  first = wanting([(:lockshield, Need(4)), (:radiator_valve, Need(1)), (:ptfe_tape, tape)])
   opening = Stockroom(fitting => match fitting {
     :lockshield => lockshields
     :ptfe_tape => Stocktake { recorded: 0, real: 0 }
@@ -41,13 +39,13 @@ pub fn with_lockshields(lockshields: Stocktake, later: [Visit]) -> Season {
   Season(Script {
     seed: 0,
     opening,
-    visits: [first] + later + List.filled(70, wanting([(:flux, 1)])),
+    visits: [first] + later + List.filled(70, wanting([(:flux, Need(1))])),
   })
 }
 
-// The first season at this hour, if the manager has only let time pass.
-pub fn left_alone(hour: Int) -> Season {
-  var season = Season.at_handover(4)
+// A season at this hour, if the manager has only let time pass. Seed 4 is the page's first season.
+pub fn left_alone(hour: Int, seed: Int = 4) -> Season {
+  var season = Season.at_handover(seed)
   season.run_until(hour)
   season
 }

@@ -1,6 +1,8 @@
+import ../floor/plumbers { wanting }
 import ../floor/script { Script }
 import ../floor/stockroom { Stockroom, Stocktake }
-import ./fixtures { wanting, with_lockshields, without_flux }
+import ../floor/visit { Need }
+import ./fixtures { with_lockshields, without_flux }
 
 test "the deputy counts nothing until a bin is flagged" {
   var season = without_flux()
@@ -79,7 +81,7 @@ test "a lead doesn't send the deputy down the list, and switching him on does" {
 
 test "a listed bin that's no longer suspected is only counted if it's also silent" {
   opening = Stockroom(it => Stocktake { recorded: 500, real: if it == :tee_15 { 0 } else { 500 } })
-  visits = List.filled(60, wanting([(:tee_15, 1), (:flux, 1)]))
+  visits = List.filled(60, wanting([(:tee_15, Need(1)), (:flux, Need(1))]))
   (hour, is_silent) = each((12, false), (36, true))
   var season = Season(Script { seed: 0, opening, visits })
   season.run_until(hour)

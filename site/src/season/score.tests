@@ -1,7 +1,7 @@
-import ../catalogue { Fitting }
+import ../floor/plumbers { wanting }
 import ../floor/script { Script }
-import ../floor/visit { Need, Visit }
-import ./fixtures { without_flux }
+import ../floor/visit { Need }
+import ./fixtures { left_alone, without_flux }
 
 test "profit is the margin on the extra takings, less the errands" {
   var season = without_flux()
@@ -17,8 +17,7 @@ test "profit is the margin on the extra takings, less the errands" {
 }
 
 test "a manager who does nothing gets just what the twin does" {
-  var season = Season.at_handover(each(1..4))
-  season.run_until(1000)
+  season = left_alone(1000, seed: each(1..4))
   expect season.branch == season.twin
   score = Score(season, 0)
   expect (score.saved, score.knock_on, score.profit()) == (0, 0, 0)
@@ -26,12 +25,7 @@ test "a manager who does nothing gets just what the twin does" {
 
 test "a saved sale that leaves too little for a later one is charged with that loss" {
   fixture = without_flux()
-  solder_only = Visit {
-    plumber: "Bo",
-    job: "Test",
-    list: Map.of([Fitting.solder], it => (it, Need(500))),
-  }
-
+  solder_only = wanting([(:solder, Need(500))])
   var season = Season(Script {
     seed: 0,
     opening: fixture.branch,

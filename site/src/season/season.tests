@@ -1,6 +1,8 @@
 import ../floor/peek
+import ../floor/plumbers { wanting }
 import ../floor/stockroom { Stocktake }
-import ./fixtures { wanting, with_flux, with_lockshields, without_flux }
+import ../floor/visit { Need }
+import ./fixtures { Pause, left_alone, with_flux, with_lockshields, without_flux }
 
 test "left alone, a secretly empty bin is never reordered, and every sale is lost" {
   var season = without_flux()
@@ -106,8 +108,6 @@ test "an order is for just the part of a shortage that isn't on order yet" {
   expect season.branch.bin(:flux).card.awaited.map(it => Int(it.cartons)) == cartons
 }
 
-type Pause = Int where 0 <= it <= 40
-
 test "whatever the manager does, the supplier is only asked to cover a new shortage" (
   seed: u16,
   steps: List<(Pause, Errand, Fitting)>,
@@ -138,8 +138,7 @@ test "whatever came before, an order is refused or placed as the rules say" (
   seed: u16,
   steps: List<(ShortPause, u8, List<Errand>)>,
 ) {
-  var season = Season.at_handover(seed)
-  season.run_until(each(120, 420))
+  var season = left_alone(each(120, 420), seed: seed)
   for (pause, choice, errands) in steps {
     season.run_until(min(season.now() + pause, 479))
 
@@ -193,7 +192,8 @@ test "a van that would come after the season's last plumber isn't charged for" {
 fn suspects_of(followed: Lead) -> List<Fitting> { followed.suspects.map(it => it.fitting) }
 
 test "a walk-out that the records explain opens no lead, whatever is on order" {
-  var season = with_lockshields(Stocktake { recorded: 3, real: 3 }, [wanting([(:lockshield, 4)])])
+  var season =
+    with_lockshields(Stocktake { recorded: 3, real: 3 }, [wanting([(:lockshield, Need(4))])])
   season.order(:transfer, :lockshield)
 
   // The van is booked in just after the second plumber has left.
@@ -209,8 +209,8 @@ test "with just enough on record a lead opens, and suspects the essentials alone
 }
 
 test "a sale clears a suspect unless a van came after the walk-out, even in the sale's own hour" {
-  (flux, valve) = (wanting([(:flux, 1)]), wanting([(:radiator_valve, 1)]))
-  both = wanting([(:lockshield, 4), (:radiator_valve, 1)])
+  (flux, valve) = (wanting([(:flux, Need(1))]), wanting([(:radiator_valve, Need(1))]))
+  both = wanting([(:lockshield, Need(4)), (:radiator_valve, Need(1))])
   is_second_lead = each(false, true)
   later: List<Visit> = if is_second_lead { [flux, both, valve] } else { [flux, valve] }
   var season = with_lockshields(Stocktake { recorded: 4, real: 3 }, later)

@@ -1,6 +1,6 @@
 import test_tabs { css, open_tab, wait }
 import ../season/fixtures { left_alone }
-import ./steps { count_from_the_wall, open_season }
+import ./steps { count_from_the_wall, open_season, skip_days }
 
 with test_tabs
 
@@ -84,7 +84,7 @@ test "an order comes at the hour when it was placed, and may be a carton short" 
   tab.click(css(order_button))
   expect tab.texts(css("dialog dd"))[..3] == ["15", "?", "20"]
   tab.click("Close")
-  for _ in 0..4 { tab.click("Next morning") }
+  skip_days(tab, 4)
   tab.click("Peek at the real shelves")
   tab.type("On a flagged morning", "Keep playing")
   tab.click("Play")

@@ -1,12 +1,13 @@
 import fields
-import test_tabs { BrowserTab, css, open_tab, wait }
+import test_tabs { BrowserTab, css, open_tab }
 import ../calendar
 import ../catalogue { Fitting }
 import ../floor/peek
 import ../season/fixtures { left_alone }
 import ../season/routine { Routine }
-import ../season/season { Season }
-import ./steps { count_from_the_wall, open_season, order_for_the_empty_bins, rescue_the_solder }
+import ./steps {
+  count_from_the_wall, open_season, order_for_the_empty_bins, rescue_the_solder, search, skip_days,
+}
 
 with test_tabs
 
@@ -42,11 +43,9 @@ test "a lost sale names the missing fitting only for a peek" {
 test "a shortage that lasts through two reviews is in the order book once" {
   tab = open_tab("/")
   tab.click("Count Solder reel")
-  tab.click("Next morning")
-  tab.click("Next morning")
+  skip_days(tab, 2)
   tab.click("Orders")
-  tab.type(css("#books input[type=search]"), "solder")
-  wait(1s)
+  search(tab, "solder")
   expect tab.texts(css("#books td")) == [
     "Tue wk 3, 06:00",
     "Solder reel",
@@ -63,8 +62,7 @@ test "her own order is in the order book as the supplier's, and next morning add
   tab = order_for_the_empty_bins()
   if each(false, true) { tab.click("Next morning") }
   tab.click("Orders")
-  tab.type(css("#books input[type=search]"), "solder")
-  wait(1s)
+  search(tab, "solder")
   expect tab.texts(css("#books td")) == [
     "Mon wk 3, 06:00",
     "Solder reel",
@@ -92,16 +90,14 @@ test "a transfer's line shows what the supplier was already bringing" {
   expect tab.texts(css("#running-out h3")) == ["Solder reel"]
   tab.click("Transfer Solder reel")
   tab.click("Orders")
-  tab.type(css("#books input[type=search]"), "urgent")
-  wait(1s)
+  search(tab, "urgent")
   expect top_row(tab)[2..]
     == ["Urgent transfer", "0", "15", "11", "1 carton of 15", "Due Tue wk 3, 08:00"]
 }
 
 test "a sale is found by its price as it's shown" {
   tab = rescue_the_solder()
-  tab.type(css("#books input[type=search]"), "78.60")
-  wait(1s)
+  search(tab, "78.60")
   expect tab.texts(css("#books td:last-child")) == ["£78.60"]
 }
 
@@ -111,8 +107,7 @@ test "in every book, a row is found by whatever any of its cells says" {
   tab.click(Book.all[each(0..Book.all.size)].label)
   row = tab.texts(css("#books tbody tr"))[0]
   for cell in top_row(tab) {
-    tab.type(css("#books input[type=search]"), cell)
-    wait(1s)
+    search(tab, cell)
     expect tab.texts(css("#books tbody tr")).has(row)
   }
 }
@@ -149,8 +144,7 @@ test "a solved lead names the count that did it" {
 }
 
 test "a sale that her own order saved is thanks to that order, even if she then counted the bin" {
-  var season = Season.at_handover(2)
-  season.run_until(122)
+  var season = left_alone(122, seed: 2)
   season.order(:order, :solder)
   if each(false, true) { season.order(:count, :solder) }
   season.run_until(155)
@@ -161,7 +155,7 @@ test "a sale that her own order saved is thanks to that order, even if she then 
 
 fn a_week_after_ordering() -> BrowserTab {
   tab = order_for_the_empty_bins()
-  for _ in 0..5 { tab.click("Next morning") }
+  skip_days(tab, 5)
   tab
 }
 
@@ -224,11 +218,6 @@ test "in any season, what the twin lacked is counted and shown as the plumbers' 
   expect cells(tab, 1) == first_page.map(it => calendar.date_and_time(it.hour))
   expect cells(tab, 4)
     == first_page.map(call => peek.missing(call.twin).map(it => it.label).join(", "))
-}
-
-fn search(tab: BrowserTab, text: Str) {
-  tab.type(css("#books input[type=search]"), text)
-  wait(1s)
 }
 
 test "a search for a day or a week finds just its plumbers, and other words narrow that" {

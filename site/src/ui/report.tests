@@ -2,13 +2,9 @@ import json
 import test_tabs { BrowserTab, css, open_tab, wait }
 import ../season/diary { Diary }
 import ../season/fixtures { left_alone }
-import ./steps { open_season }
+import ./steps { open_season, skip_days }
 
 with test_tabs
-
-fn skip_days(tab: BrowserTab, days: Int) {
-  for _ in 0..days { tab.click("Next morning") }
-}
 
 fn pence_in(money: Str) -> Int {
   digits = money.replace("−", "-").replace("£", "").replace(",", "").replace(".", "")

@@ -1,9 +1,9 @@
 import test_tabs { css, open_tab, wait }
 import ../catalogue { Fitting }
 import ../floor/peek
-import ../season/fixtures { after_the_first_counts }
+import ../season/fixtures { after_the_first_counts, left_alone }
 import ../season/season { Season }
-import ./steps { count_from_the_wall, open_season, order_for_the_empty_bins }
+import ./steps { count_from_the_wall, open_season, order_for_the_empty_bins, skip_days }
 
 with test_tabs
 
@@ -135,9 +135,7 @@ test "a suggestion says so once its bin sells again" {
 }
 
 test "the last day promises no order for next morning, and its last hours no van or order" {
-  tab = open_tab("/")
-  tab.store(:local, "stock-watch", `{"seed":4,"now":478}`)
-  tab.reload()
+  tab = open_season(left_alone(478))
   count_from_the_wall(tab, :solder)
   expect tab.texts(css(".rounds button:disabled")) == List.filled(2, "Too late to arrive")
   expect tab.texts(css(".shortage")) == ["0 on record. Nothing is on order."]
@@ -216,8 +214,7 @@ test "a listed bin says when it's no longer suspected" {
 }
 
 test "a bin that was listed for its silence shows a lead that opens later, and then its end" {
-  var season = Season.at_handover(5)
-  season.run_until(139)
+  season = left_alone(139, seed: 5)
   tab = open_season(season)
   place = season.suggestions.find_where(it => it.fitting == :isolator) else panic("it's unlisted")
   row = "#suggestions li:nth-child({place + 1})"
@@ -231,9 +228,7 @@ test "a bin that was listed for its silence shows a lead that opens later, and t
 }
 
 test "a listed bin that's let off but is still silent says both" {
-  var season = Season.at_handover(4)
-  season.run_until(478)
-  tab = open_season(season)
+  tab = open_season(left_alone(478))
   tab.click("Count Basin flexi")
   expect tab.texts(css("#suggestions li:nth-child(2) :is(h3, .badge)"))
     == ["Bottle trap", "No longer suspected", "Suspiciously silent"]
@@ -244,7 +239,7 @@ test "a listed bin that's been counted drops the morning's warning, and keeps it
   tab = open_tab("/")
   for label in ["Solder reel", "Isolating valve", "32 mm bend"] { tab.click("Count {label}") }
   expect tab.texts(css("#suggestions .badge")) == List.filled(3, "No longer suspected")
-  for _ in 0..3 { tab.click("Next morning") }
+  skip_days(tab, 3)
   places = tab.texts(css("#suggestions h3"))
   for label in ["15 mm coupler", "Lockshield"] { tab.click("Count {label}") }
   if each(false, true) { tab.reload() }
@@ -258,8 +253,7 @@ test "a listed bin that's been counted drops the morning's warning, and keeps it
 }
 
 test "a counted bin that's flagged again that day says why, and keeps its finding" {
-  var season = Season.at_handover(18)
-  season.run_until(132)
+  season = left_alone(132, seed: 18)
   tab = open_season(season)
   place =
     season.suggestions.find_where(it => it.fitting == :flush_valve) else panic("it's unlisted")

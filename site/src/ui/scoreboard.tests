@@ -1,5 +1,5 @@
 import test_tabs { css, open_tab }
-import ./steps { count_from_the_wall, order_for_the_empty_bins, rescue_the_solder }
+import ./steps { count_from_the_wall, order_for_the_empty_bins, rescue_the_solder, skip_days }
 
 with test_tabs
 
@@ -26,7 +26,7 @@ test "counting a false alarm is a loss" {
 
 test "two orders are totalled and charged for, the count is thanked, and a reload keeps it all" {
   tab = order_for_the_empty_bins()
-  for _ in 0..5 { tab.click("Next morning") }
+  skip_days(tab, 5)
   if each(false, true) { tab.reload() }
   figures = tab.texts(css(".scoreboard dd"))
   expect figures[..2] == ["7", "worth £360.60"]
@@ -41,7 +41,7 @@ test "the same two counts save less without their orders" {
   tab = open_tab("/")
   tab.click("Count Solder reel")
   tab.click("Count Isolating valve")
-  for _ in 0..5 { tab.click("Next morning") }
+  skip_days(tab, 5)
   figures = tab.texts(css(".scoreboard dd"))
   expect figures[0] == "4" and figures[4..7] == ["£8.00", "2 counts, 0 transfers", "£84.88"]
 }

@@ -1,5 +1,5 @@
 import test_tabs { BrowserTab, css, open_tab, wait }
-import ./steps { rescue_the_solder }
+import ./steps { rescue_the_solder, skip_days }
 
 with test_tabs
 
@@ -59,8 +59,7 @@ test "two tabs can't both order for one shortage" {
 test "the season goes on when it can't be saved" {
   tab = open_tab("/")
   tab.set_storage_full(true)
-  tab.click("Next morning")
-  tab.click("Next morning")
+  skip_days(tab, 2)
   expect tab.texts(css("#clock")) == ["Wednesday 06:00 week 3 of 8"]
 }
 

@@ -1,5 +1,6 @@
+// What the page tests have in common.
 import json
-import test_tabs { BrowserTab, css, open_tab }
+import test_tabs { BrowserTab, css, open_tab, wait }
 import ../catalogue { Fitting }
 import ../season/diary { Diary }
 import ../season/season { Season }
@@ -36,4 +37,14 @@ pub fn open_season(season: Season) -> BrowserTab {
   tab.store(:local, "stock-watch", json.encode(Diary(season)))
   tab.reload()
   tab
+}
+
+pub fn skip_days(tab: BrowserTab, days: Int) {
+  for _ in 0..days { tab.click("Next morning") }
+}
+
+// Searches whichever book is open.
+pub fn search(tab: BrowserTab, text: Str) {
+  tab.type(css("#books input[type=search]"), text)
+  wait(1s)
 }

@@ -1,10 +1,9 @@
 // All the advice on the screen, against a plain model that's given nothing but cards and leads.
-import json
-import test_tabs { BrowserTab, css, open_tab }
+import test_tabs { BrowserTab, css }
 import ../floor/peek
 import ../office/card { Card }
 import ../office/lead { Lead }
-import ../season/diary { Diary }
+import ../season/fixtures { left_alone }
 import ../season/routine { Routine }
 import ../season/season { Errand, Season }
 import ./steps { open_season }
@@ -60,7 +59,8 @@ fn is_lure(lure: Lure, card: Card, leads: [Lead], shelf: Int, now: Int) -> Bool 
   }
 }
 
-// Plays the deputy's seasons from this seed on, until some bin is such a lure.
+// Plays seasons from this seed on, until some bin is such a lure. The deputy does his morning
+// rounds in them, but doesn't follow up the leads that open during the day.
 fn find_lure(lure: Lure, first_seed: Int) -> (Season, Card) {
   for seed in first_seed..first_seed + 100 {
     var season = Season.at_handover(seed)
@@ -106,9 +106,7 @@ fn expect_advice(tab: BrowserTab, season: Season, opened: Card) {
 test "the flags, offers and verdicts follow the records where a shelf disagrees, even on a peek" {
   set_time_limit(120s)
   (season, card) = find_lure(Lure.all[each(0..Lure.all.size)], each(0, 100, 200))
-  tab = open_tab("/")
-  tab.store(:local, "stock-watch", json.encode(Diary(season)))
-  tab.reload()
+  tab = open_season(season)
   expect_advice(tab, season, card)
   tab.click("Peek at the real shelves")
   expect_advice(tab, season, card)
@@ -117,9 +115,7 @@ test "the flags, offers and verdicts follow the records where a shelf disagrees,
 test "a record below zero is mended by the count that's charged for" {
   (season, card) = find_lure(:below_zero, 0)
   shelf = peek.shelf(season.branch.bin(card.fitting))
-  tab = open_tab("/")
-  tab.store(:local, "stock-watch", json.encode(Diary(season)))
-  tab.reload()
+  tab = open_season(season)
   tab.click(css("[data-bin={card.fitting.name}]"))
   tab.click(css("dialog [aria-label^=Count]"))
   expect tab.texts(css("dialog dd"))[0] == "{shelf}"
@@ -127,7 +123,6 @@ test "a record below zero is mended by the count that's charged for" {
 }
 
 test "a neglected branch's many suspects are ranked as the model has them" {
-  var season = Season.at_handover(each(4, 41))
-  season.run_until(479)
+  season = left_alone(479, seed: each(4, 41))
   expect_advice(open_season(season), season, season.branch.bin(:solder).card)
 }

@@ -1,8 +1,7 @@
-import ../season/season { Season }
+import ../season/fixtures { left_alone }
 
 test "a short bin is promised an order next morning exactly when it then gets one" {
-  var season = Season.at_handover(each(0..4))
-  season.run_until(each(130, 299, 467, 475, 479, 480))
+  season = left_alone(each(130, 299, 467, 475, 479, 480), seed: each(0..4))
   morning = (calendar.day_of(season.now()) + 1) * calendar.hours_a_day
   var later = copy season
   later.run_until(morning)
