@@ -1,12 +1,119 @@
-// A window hears of another's save a few milliseconds late, but a test's tabs hear at once. So
-// these windows are in separate browsers, and a test carries each save across when it chooses.
 import json
-import test_tabs { BrowserTab, css, open_blank_tab, wait }
+import test_tabs { BrowserTab, css, open_blank_tab, open_tab, wait }
 import ../catalogue { Fitting }
 import ../season/diary { Diary }
 import ../season/season { Decision, Errand }
+import ./steps { rescue_the_solder }
 
 with test_tabs
+
+fn start_over(window: BrowserTab, button: Str) {
+  window.click(button)
+  if window.is_visible("Start afresh") { window.click("Start afresh") }
+}
+
+// Taking turns
+
+test "two windows share one season, and only one of them runs the clock" {
+  one = open_tab("/")
+  other = open_tab("/")
+  one.click("Count Solder reel")
+  other.click("Count 32 mm bend")
+  one.click("Play")
+  wait(500ms)
+  other.click("Play")
+  wait(2600ms)
+  for window in [one, other] {
+    expect window.texts(css("#clock, #counts-left"))
+      == ["Monday 08:00 week 3 of 8", "2 counts left"]
+  }
+
+  expect one.is_visible("Pause") and other.is_visible("Play")
+}
+
+test "two windows can't both order for one shortage" {
+  one = open_tab("/")
+  other = open_tab("/")
+  one.click("Count Solder reel")
+  other.click("Order Solder reel")
+  for window in [one, other] {
+    expect window.is_disabled("Order Solder reel")
+    expect window.texts(css("#orders-left, [data-bin=solder] .coming")) == ["1 order left", "+15"]
+  }
+}
+
+test "a peek and a deputy stay while another window plays on in the same season" {
+  one = open_tab("/")
+  one.click("Peek at the real shelves")
+  one.type("On a flagged morning", "Let my deputy act")
+  open_tab("/").click("Next morning")
+  expect one.texts(css("#clock")) == ["Tuesday 06:00 week 3 of 8"]
+  expect one.count(css(".bin .real")) == 24 and one.value("On a flagged morning") == "delegate"
+}
+
+test "a season that another window starts doesn't inherit this window's peek or its deputy" {
+  one = open_tab("/")
+  other = open_tab("/")
+  one.click("Peek at the real shelves")
+  one.type("On a flagged morning", "Let my deputy act")
+  other.click("New season")
+  other.click("Start afresh")
+  expect one.count(css(".bin .real")) == 0
+  one.click("Next morning")
+  expect one.is_visible("0 counts, 0 transfers")
+}
+
+test "however a season starts, and in whichever window, it looks as it would in a new one" {
+  set_time_limit(120s)
+  (hour, button) =
+    each((120, "New season"), (468, "Start a new season"), (468, "Try this one again"))
+  window = open_tab("/")
+  window.store(:local, "stock-watch", "\{\"seed\":4,\"now\":{hour}}")
+  window.type("On a flagged morning", "Let my deputy act")
+  window.click("Peek at the real shelves")
+  window.click("Next morning")
+  start_over(if each(true, false) { window } else { open_tab("/") }, button)
+  fresh = open_tab("/")
+  expect window.screen() == fresh.screen()
+  expect window.value("On a flagged morning") == fresh.value("On a flagged morning")
+}
+
+// A save that can't be read
+
+test "whatever is wrong with another window's save, neither it nor this window's season is lost" {
+  count = `{"hour":125,"errand":"count","fitting":"flux"}`
+  text = each(
+    "nonsense",
+    `{"seed":9,"now":119}`,
+    `{"seed":9,"now":124,"decisions":[` + count + "]}",
+    `{"seed":9,"now":130,"decisions":[` + count + "," + count + "]}",
+    `{"seed":9,"now":130,"decisions":[` + count.replace("flux", "putty") + "]}",
+  )
+  window = rescue_the_solder()
+  window.store(:local, "stock-watch", text)
+  expect window.texts(css("#clock")) == ["Tuesday 06:00 week 3 of 8"]
+  expect window.count(css("#unread-save")) == 1
+  window.click("Next morning")
+  window.reload()
+  expect window.texts(css("#clock")) == ["Wednesday 06:00 week 3 of 8"]
+  expect window.stored(:local, "stock-watch.unread") == text
+}
+
+test "a new window's errand stands after a save that couldn't be read, however many seasons came first" {
+  older = open_tab("/")
+  start_over(older, "New season")
+  older.store(:local, "stock-watch", "nonsense")
+  newer = open_tab("/")
+  newer.click("Count Solder reel")
+  for window in [older, newer] {
+    expect window.texts(css(".finding")) == ["Bin empty. Record corrected by −15."]
+  }
+}
+
+// Acting at the same moment
+//
+// A window hears of another's save a few milliseconds late, but a test's windows hear at once. So
+// these are in separate browsers, and a test carries each save across when it chooses.
 
 fn open_window(name: Str, diary: Diary) -> BrowserTab {
   window = open_blank_tab(browser: name)
