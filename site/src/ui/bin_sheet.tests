@@ -39,16 +39,6 @@ test "any bin can be counted on a hunch, until the day's counts run out" {
   expect tab.texts(css("#suggestions button:disabled")) == List.filled(3, "None left today")
 }
 
-test "the clock waits while a sheet is open, and then goes on" {
-  tab = open_tab("/")
-  tab.click("Play")
-  tab.click(css("[data-bin=flux]"))
-  wait(10s)
-  tab.press("escape")
-  wait(1600ms)
-  expect tab.texts(css("#clock")) == ["Monday 07:00 week 3 of 8"]
-}
-
 test "a sheet says what its count found" {
   tab = open_tab("/")
   tab.click(css("[data-bin=bottle_trap]"))

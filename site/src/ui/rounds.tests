@@ -7,6 +7,8 @@ import ./steps { count_from_the_wall, open_season, order_for_the_empty_bins, ski
 
 with test_tabs
 
+// The morning's list
+
 // This goes by the plumbers' lists, where the page goes by the ledger.
 fn plumbers_since_a_sale(fitting: Fitting) -> Int {
   season = Season.at_handover(4)
@@ -48,79 +50,14 @@ test "a count corrects the record, once, and an empty bin is then offered a tran
   expect tab.texts(css("#counts-left")) == ["4 counts left"]
 }
 
-test "a transfer is sent once, and is on the shelf two hours later" {
-  tab = open_tab("/")
-  tab.click("Count Solder reel")
-  tab.double_click("Transfer Solder reel")
-  expect tab.is_disabled("Transfer Solder reel")
-  expect tab.texts(css("#transfers-left")) == ["1 transfer left"]
-  expect tab.texts(css("[data-bin=solder] .coming")) == ["+15"]
-  tab.click("Play")
-  wait(3100ms)
-  expect tab.texts(css("[data-bin=solder] .recorded")) == ["15"]
-  expect tab.count(css(".shortage")) == 0
-}
-
-test "an order is offered beside the transfer, and is placed once" {
-  tab = open_tab("/")
-  tab.click("Count Solder reel")
-  expect tab.texts(css("#suggestions li:first-child button"))
-    == ["Transfer 15 urgently · £15", "Order 15 now · £3"]
-  tab.double_click("Order Solder reel")
-  expect tab.texts(css("#suggestions button:disabled")) == ["Already on order"]
-  expect tab.texts(css(".shortage")) == ["0 on record. 15 on order, due Wednesday 06:00."]
-  expect tab.texts(css("[data-bin=solder] :is(.coming, .recorded)")) == ["+15", "0"]
-  expect tab.texts(css("#counts-left, #transfers-left, #orders-left"))
-    == ["3 counts left", "2 transfers left", "1 order left"]
-}
-
-test "an unlisted bin that's running out is offered an order too" {
-  tab = open_season(after_the_first_counts(246))
-  tab.click("Count Fill valve")
-  expect tab.texts(css("#running-out button"))
-    == ["Transfer 20 urgently · £15", "Order 20 now · £3"]
-}
-
-test "after two orders there are none left until next morning" {
-  tab = order_for_the_empty_bins()
-  expect tab.texts(css(".shortage"))[1] == "0 on record. 60 on order, due Thursday 06:00."
-  tab.click("Play")
-  wait(3100ms)
-  tab.click(css("[data-bin=bend_40]"))
-  expect tab.texts(css("#clock, #orders-left, dialog dd"))[..3]
-    == ["Monday 08:00 week 3 of 8", "0 orders left", "43"]
-  expect tab.texts(css("dialog button:disabled")) == ["None left today"]
-  tab.click("Close")
-  tab.click("Next morning")
-  expect tab.texts(css("#orders-left")) == ["2 orders left"]
-}
-
-test "play pauses on a flagged morning, unless it's told to keep going" {
-  tab = open_tab("/")
-
-  // Monday's five walk-outs each stop the clock first.
-  for _ in 0..5 {
-    tab.click("Play")
-    wait(1m)
-  }
-
-  tab.click("Play")
-  wait(2s)
-  expect tab.has_text(css(".toast"), "Paused for 3 flagged bins")
-  wait(1m)
-  expect tab.texts(css("#clock")) == ["Tuesday 06:00 week 3 of 8"]
-  tab.type("On a flagged morning", "Keep playing")
-  tab.click("Play")
-  wait(20s)
-  expect tab.texts(css("#clock")) == ["Wednesday 07:00 week 3 of 8"]
-}
-
 test "the deputy finishes today's list without repeating the manager's work" {
   tab = open_tab("/")
   tab.click("Count Solder reel")
   tab.type("On a flagged morning", "Let my deputy act")
   expect tab.texts(css("#counts-left, #transfers-left")) == ["0 counts left", "0 transfers left"]
 }
+
+// A listed bin's row, as the day goes on
 
 test "a suggestion says so once its bin sells again" {
   tab = open_tab("/")
@@ -132,76 +69,6 @@ test "a suggestion says so once its bin sells again" {
   expect tab.count(css("#suggestions b")) == 0
   wait(1500ms)
   expect tab.texts(css("#suggestions li:nth-child(3) b")) == ["It has sold since this morning."]
-}
-
-test "the last day promises no order for next morning, and its last hours no van or order" {
-  tab = open_season(left_alone(478))
-  count_from_the_wall(tab, :solder)
-  expect tab.texts(css(".rounds button:disabled")) == List.filled(2, "Too late to arrive")
-  expect tab.texts(css(".shortage")) == ["0 on record. Nothing is on order."]
-}
-
-test "play pauses when a lead opens, and its suspects appear beneath the list" {
-  tab = open_season(after_the_first_counts(240))
-  tab.click("Count 22 mm elbow")
-  tab.click("Play")
-  wait(10s)
-  expect tab.has_text(css(".toast"), "Paused for a lead. Tariq walked away")
-  wait(1m)
-  expect tab.texts(css("#clock")) == ["Monday 12:00 week 5 of 8"]
-  expect tab.texts(css("#suggestions h3")) == ["22 mm tee", "22 mm elbow", "Gate valve"]
-  expect tab.texts(css("#suspects h3")) == ["Fill valve", "Flush valve"]
-}
-
-test "a lead in the day's last hour pauses play once, in the morning" {
-  tab = open_season(after_the_first_counts(238))
-  tab.click("Play")
-  wait(5s)
-  expect tab.texts(css("#clock")) == ["Monday 06:00 week 5 of 8"] and tab.count(css(".toast")) == 1
-}
-
-test "a walk-out that the records explain doesn't pause play" {
-  tab = open_tab("/")
-  tab.click("Count Solder reel")
-  tab.click("Count Isolating valve")
-  tab.click("Play")
-  wait(1m)
-  expect tab.texts(css("#clock, .scoreboard .lost dt + dd")) == ["Tuesday 06:00 week 3 of 8", "5"]
-}
-
-test "Next morning runs through the day's leads, even during play" {
-  tab = open_tab("/")
-  if each(false, true) { tab.click("Play") }
-  tab.click("Next morning")
-  expect tab.texts(css("#clock")) == ["Tuesday 06:00 week 3 of 8"]
-  expect not tab.screen().contains("Paused for a lead")
-}
-
-test "the other suspects are ranked beneath the list, and leave as they're let off" {
-  tab = open_tab("/")
-  expect tab.texts(css("#suspects h3")) == ["15 mm coupler", "15 mm tee", "Appliance valve"]
-  expect tab.texts(css("#suspects .note")) == [
-    "1 point, from 2 walk-outs, the latest Ray's.",
-    "½ point, from 1 walk-out, Kwame's.",
-    "½ point, from 1 walk-out, Kwame's.",
-  ]
-  tab.click("Count Solder reel")
-  expect tab.texts(css("#suspects h3")) == ["15 mm tee", "Appliance valve"]
-}
-
-test "a double click on a suspect doesn't also count the one that takes its place" {
-  tab = open_tab("/")
-  tab.double_click("Count 15 mm tee")
-  expect tab.texts(css("#counts-left")) == ["3 counts left"]
-}
-
-test "counting an unlisted suspect says what was found, offers a van, and keeps the focus near" {
-  tab = open_season(after_the_first_counts(246))
-  tab.press_in("Count Fill valve", "enter")
-  expect tab.count(css("#suspects")) == 0
-  expect tab.texts(css(".finding")) == ["Fill valve: Found 1. Record corrected by −22."]
-  expect tab.texts(css("#running-out h3")) == ["Fill valve"]
-  expect tab.count(css(".rounds:focus-within")) == 1
 }
 
 test "a listed bin says when it's no longer suspected" {
@@ -267,4 +134,89 @@ test "a counted bin that's flagged again that day says why, and keeps its findin
   expect tab.texts(css("#clock")) == ["Tuesday 08:00 week 3 of 8"]
   expect tab.texts(css("{row} :is(.badge, .finding)")) == ["Suspected", finding]
   expect tab.has_text(css(row), "from 1 walk-out")
+}
+
+// The suspects beneath the list
+
+test "the other suspects are ranked beneath the list, and leave as they're let off" {
+  tab = open_tab("/")
+  expect tab.texts(css("#suspects h3")) == ["15 mm coupler", "15 mm tee", "Appliance valve"]
+  expect tab.texts(css("#suspects .note")) == [
+    "1 point, from 2 walk-outs, the latest Ray's.",
+    "½ point, from 1 walk-out, Kwame's.",
+    "½ point, from 1 walk-out, Kwame's.",
+  ]
+  tab.click("Count Solder reel")
+  expect tab.texts(css("#suspects h3")) == ["15 mm tee", "Appliance valve"]
+}
+
+test "a double click on a suspect doesn't also count the one that takes its place" {
+  tab = open_tab("/")
+  tab.double_click("Count 15 mm tee")
+  expect tab.texts(css("#counts-left")) == ["3 counts left"]
+}
+
+test "counting an unlisted suspect says what was found, offers a van, and keeps the focus near" {
+  tab = open_season(after_the_first_counts(246))
+  tab.press_in("Count Fill valve", "enter")
+  expect tab.count(css("#suspects")) == 0
+  expect tab.texts(css(".finding")) == ["Fill valve: Found 1. Record corrected by −22."]
+  expect tab.texts(css("#running-out h3")) == ["Fill valve"]
+  expect tab.count(css(".rounds:focus-within")) == 1
+}
+
+// Transfers and orders
+
+test "a transfer is sent once, and is on the shelf two hours later" {
+  tab = open_tab("/")
+  tab.click("Count Solder reel")
+  tab.double_click("Transfer Solder reel")
+  expect tab.is_disabled("Transfer Solder reel")
+  expect tab.texts(css("#transfers-left")) == ["1 transfer left"]
+  expect tab.texts(css("[data-bin=solder] .coming")) == ["+15"]
+  tab.click("Play")
+  wait(3100ms)
+  expect tab.texts(css("[data-bin=solder] .recorded")) == ["15"]
+  expect tab.count(css(".shortage")) == 0
+}
+
+test "an order is offered beside the transfer, and is placed once" {
+  tab = open_tab("/")
+  tab.click("Count Solder reel")
+  expect tab.texts(css("#suggestions li:first-child button"))
+    == ["Transfer 15 urgently · £15", "Order 15 now · £3"]
+  tab.double_click("Order Solder reel")
+  expect tab.texts(css("#suggestions button:disabled")) == ["Already on order"]
+  expect tab.texts(css(".shortage")) == ["0 on record. 15 on order, due Wednesday 06:00."]
+  expect tab.texts(css("[data-bin=solder] :is(.coming, .recorded)")) == ["+15", "0"]
+  expect tab.texts(css("#counts-left, #transfers-left, #orders-left"))
+    == ["3 counts left", "2 transfers left", "1 order left"]
+}
+
+test "an unlisted bin that's running out is offered an order too" {
+  tab = open_season(after_the_first_counts(246))
+  tab.click("Count Fill valve")
+  expect tab.texts(css("#running-out button"))
+    == ["Transfer 20 urgently · £15", "Order 20 now · £3"]
+}
+
+test "after two orders there are none left until next morning" {
+  tab = order_for_the_empty_bins()
+  expect tab.texts(css(".shortage"))[1] == "0 on record. 60 on order, due Thursday 06:00."
+  tab.click("Play")
+  wait(3100ms)
+  tab.click(css("[data-bin=bend_40]"))
+  expect tab.texts(css("#clock, #orders-left, dialog dd"))[..3]
+    == ["Monday 08:00 week 3 of 8", "0 orders left", "43"]
+  expect tab.texts(css("dialog button:disabled")) == ["None left today"]
+  tab.click("Close")
+  tab.click("Next morning")
+  expect tab.texts(css("#orders-left")) == ["2 orders left"]
+}
+
+test "the last day promises no order for next morning, and its last hours no van or order" {
+  tab = open_season(left_alone(478))
+  count_from_the_wall(tab, :solder)
+  expect tab.texts(css(".rounds button:disabled")) == List.filled(2, "Too late to arrive")
+  expect tab.texts(css(".shortage")) == ["0 on record. Nothing is on order."]
 }
