@@ -13,6 +13,24 @@ with test_tabs
 
 fn top_row(tab: BrowserTab) -> List<Text> { tab.texts(css("#books tbody tr:first-child td")) }
 
+fn cells(tab: BrowserTab, column: Int) -> List<Text> {
+  tab.texts(css("#books td:nth-child({column})"))
+}
+
+fn open_filter(tab: BrowserTab, label: Str) {
+  tab.click(css("#books button:not(th *)", text: label))
+}
+
+fn choices(tab: BrowserTab) -> List<Text> { tab.texts(css("#books label:has([type=checkbox])")) }
+
+fn a_week_after_ordering() -> BrowserTab {
+  tab = order_for_the_empty_bins()
+  skip_days(tab, 5)
+  tab
+}
+
+// Saved and lost sales
+
 test "each saved sale is listed whole, with what saved it" {
   tab = rescue_the_solder()
   expect tab.texts(css("#books td:last-child")) == ["£78.60", "£48.00", "£49.20"]
@@ -24,6 +42,27 @@ test "each saved sale is listed whole, with what saved it" {
     "The transfer on Mon wk 3",
     "£78.60",
   ]
+}
+
+test "a sale that her own order saved is thanks to that order, even if she then counted the bin" {
+  var season = left_alone(122, seed: 2)
+  season.order(:order, :solder)
+  if each(false, true) { season.order(:count, :solder) }
+  season.run_until(155)
+  row = top_row(open_season(season))
+  expect row[0] == "Wed wk 3, 16:00" and row[1].starts_with("Kwame")
+  expect row[4..] == ["The order on Mon wk 3", "£61.90"]
+}
+
+test "a count that led to her order still has the thanks" {
+  expect cells(a_week_after_ordering(), 5) == List.filled(7, "The count on Mon wk 3")
+}
+
+test "a sale that no errand lies behind is still a knock-on effect" {
+  rows = book_rows.saved(Routine.deputy.play(2))
+  expect rows.size == 176
+  expect rows.filter(it => it.hour == 302 and it.plumber.starts_with("Imran")).map(it => it.thanks)
+    == ["A knock-on effect"]
 }
 
 test "a lost sale names the missing fitting only for a peek" {
@@ -39,6 +78,41 @@ test "a lost sale names the missing fitting only for a peek" {
   tab.click("Peek at the real shelves")
   expect top_row(tab)[3] == "Isolating valve"
 }
+
+// Leads
+
+test "the book of leads has those from before she took over, whether or not she peeks" {
+  tab = open_tab("/")
+  if each(false, true) { tab.click("Peek at the real shelves") }
+  tab.click("Leads")
+  expect tab.texts(css("#books td:nth-child(4)")) == List<Text>.filled(9, "Open") + ["Cold"]
+  expect tab.texts(css("#books tbody tr:nth-child(6) td")) == [
+    "Wed wk 2, 16:00",
+    "Kwame",
+    "2 × Appliance valve, 2 × 15 mm tee",
+    "Open",
+    "Suspects Appliance valve, 15 mm tee",
+  ]
+  expect tab.texts(css("#books tbody tr:nth-child(9) td")) == [
+    "Mon wk 2, 13:00",
+    "Lorna",
+    "3 × 15 mm coupler, 2 × Solder reel",
+    "Open",
+    "Suspects Solder reel",
+  ]
+  tab.click("Next page")
+  expect tab.texts(css("#books td:is(:nth-child(1), :nth-child(4))")) == ["Fri wk 1, 12:00", "Cold"]
+}
+
+test "a solved lead names the count that did it" {
+  tab = open_tab("/")
+  tab.click("Leads")
+  tab.click("Count Isolating valve")
+  expect top_row(tab)[3..] == ["Solved", "The count of Isolating valve on Mon wk 3, 06:00 (−61)"]
+  expect tab.texts(css("#books td:nth-child(4)")).count(it => it == "Solved") == 3
+}
+
+// Orders and counts
 
 test "a shortage that lasts through two reviews is in the order book once" {
   tab = open_tab("/")
@@ -75,14 +149,6 @@ test "her own order is in the order book as the supplier's, and next morning add
   ]
 }
 
-test "the count log starts empty, and then has each correction" {
-  tab = open_tab("/")
-  tab.click("Count log")
-  expect tab.is_visible("No bin has been counted yet.")
-  count_from_the_wall(tab, :bottle_trap)
-  expect tab.texts(css("#books td")) == ["Mon wk 3, 06:00", "Bottle trap", "16", "17", "+1"]
-}
-
 test "a transfer's line shows what the supplier was already bringing" {
   tab = open_tab("/")
   tab.click("Count Solder reel")
@@ -94,6 +160,58 @@ test "a transfer's line shows what the supplier was already bringing" {
   expect top_row(tab)[2..]
     == ["Urgent transfer", "0", "15", "11", "1 carton of 15", "Due Tue wk 3, 08:00"]
 }
+
+test "the count log starts empty, and then has each correction" {
+  tab = open_tab("/")
+  tab.click("Count log")
+  expect tab.is_visible("No bin has been counted yet.")
+  count_from_the_wall(tab, :bottle_trap)
+  expect tab.texts(css("#books td")) == ["Mon wk 3, 06:00", "Bottle trap", "16", "17", "+1"]
+}
+
+// Filters
+
+test "each choice of what the twin lacked is one fitting, and has every sale that lacked it" {
+  set_time_limit(120s)
+  tab = open_season(Routine.deputy.play(2))
+  open_filter(tab, "The twin lacked")
+  expect choices(tab) == [
+    "15 mm coupler 5", "15 mm tee 70", "22 mm coupler 23", "22 mm elbow 1", "32 mm bend 4",
+    "Basin flexi 32", "Bottle trap 12", "Flush valve 20", "Radiator TRV 17", "Solder reel 9",
+  ]
+  for choice in ["Solder reel 9", "15 mm coupler 5"] {
+    tab.click(css("#books label", text: choice))
+    expect cells(tab, 4).sorted()
+      == List<Text>.filled(5, "15 mm coupler, Solder reel") + List<Text>.filled(4, "Solder reel")
+  }
+}
+
+test "in any season, what the twin lacked is counted and shown as the plumbers' calls have it" {
+  set_time_limit(120s)
+  season = each(Routine.deputy, :rota).play(each(5, 6, 8))
+  saved = season.calls.filter(it => it.verdict() == :saved).reversed()
+  lacked = Fitting.all.filter(fitting => saved.any(it => peek.missing(it.twin).has(fitting)))
+  labels = Map.of(lacked, fitting => {
+    (fitting, "{fitting.label} {saved.count(it => peek.missing(it.twin).has(fitting))}")
+  })
+
+  tab = open_season(season)
+  open_filter(tab, "The twin lacked")
+  expect choices(tab).sorted() == labels.values().sorted()
+
+  // Ticking all that the hardest sale lacked shows whether a sale can come up twice.
+  hardest = saved.max_by(it => peek.missing(it.twin).size) else panic("nothing was saved")
+  ticked = peek.missing(hardest.twin)
+  expect ticked.size > 1
+  for fitting in ticked { tab.click(css("#books label", text: labels[fitting])) }
+  shown = saved.filter(call => peek.missing(call.twin).any(it => ticked.has(it)))
+  first_page = shown[..min(shown.size, 10)]
+  expect cells(tab, 1) == first_page.map(it => calendar.date_and_time(it.hour))
+  expect cells(tab, 4)
+    == first_page.map(call => peek.missing(call.twin).map(it => it.label).join(", "))
+}
+
+// Searches
 
 test "a sale is found by its price as it's shown" {
   tab = rescue_the_solder()
@@ -110,114 +228,6 @@ test "in every book, a row is found by whatever any of its cells says" {
     search(tab, cell)
     expect tab.texts(css("#books tbody tr")).has(row)
   }
-}
-
-test "the book of leads has those from before she took over, whether or not she peeks" {
-  tab = open_tab("/")
-  if each(false, true) { tab.click("Peek at the real shelves") }
-  tab.click("Leads")
-  expect tab.texts(css("#books td:nth-child(4)")) == List<Text>.filled(9, "Open") + ["Cold"]
-  expect tab.texts(css("#books tbody tr:nth-child(6) td")) == [
-    "Wed wk 2, 16:00",
-    "Kwame",
-    "2 × Appliance valve, 2 × 15 mm tee",
-    "Open",
-    "Suspects Appliance valve, 15 mm tee",
-  ]
-  expect tab.texts(css("#books tbody tr:nth-child(9) td")) == [
-    "Mon wk 2, 13:00",
-    "Lorna",
-    "3 × 15 mm coupler, 2 × Solder reel",
-    "Open",
-    "Suspects Solder reel",
-  ]
-  tab.click("Next page")
-  expect tab.texts(css("#books td:is(:nth-child(1), :nth-child(4))")) == ["Fri wk 1, 12:00", "Cold"]
-}
-
-test "a solved lead names the count that did it" {
-  tab = open_tab("/")
-  tab.click("Leads")
-  tab.click("Count Isolating valve")
-  expect top_row(tab)[3..] == ["Solved", "The count of Isolating valve on Mon wk 3, 06:00 (−61)"]
-  expect tab.texts(css("#books td:nth-child(4)")).count(it => it == "Solved") == 3
-}
-
-test "a sale that her own order saved is thanks to that order, even if she then counted the bin" {
-  var season = left_alone(122, seed: 2)
-  season.order(:order, :solder)
-  if each(false, true) { season.order(:count, :solder) }
-  season.run_until(155)
-  row = top_row(open_season(season))
-  expect row[0] == "Wed wk 3, 16:00" and row[1].starts_with("Kwame")
-  expect row[4..] == ["The order on Mon wk 3", "£61.90"]
-}
-
-fn a_week_after_ordering() -> BrowserTab {
-  tab = order_for_the_empty_bins()
-  skip_days(tab, 5)
-  tab
-}
-
-test "a count that led to her order still has the thanks" {
-  expect cells(a_week_after_ordering(), 5) == List.filled(7, "The count on Mon wk 3")
-}
-
-fn open_the_twin_lacked(tab: BrowserTab) {
-  tab.click(css("#books button:not(th *)", text: "The twin lacked"))
-}
-
-fn choices(tab: BrowserTab) -> List<Text> { tab.texts(css("#books label:has([type=checkbox])")) }
-
-fn cells(tab: BrowserTab, column: Int) -> List<Text> {
-  tab.texts(css("#books td:nth-child({column})"))
-}
-
-test "each choice of what the twin lacked is one fitting, and has every sale that lacked it" {
-  set_time_limit(120s)
-  tab = open_season(Routine.deputy.play(2))
-  open_the_twin_lacked(tab)
-  expect choices(tab) == [
-    "15 mm coupler 5", "15 mm tee 70", "22 mm coupler 23", "22 mm elbow 1", "32 mm bend 4",
-    "Basin flexi 32", "Bottle trap 12", "Flush valve 20", "Radiator TRV 17", "Solder reel 9",
-  ]
-  for choice in ["Solder reel 9", "15 mm coupler 5"] {
-    tab.click(css("#books label", text: choice))
-    expect cells(tab, 4).sorted()
-      == List<Text>.filled(5, "15 mm coupler, Solder reel") + List<Text>.filled(4, "Solder reel")
-  }
-}
-
-test "a sale that no errand lies behind is still a knock-on effect" {
-  rows = book_rows.saved(Routine.deputy.play(2))
-  expect rows.size == 176
-  expect rows.filter(it => it.hour == 302 and it.plumber.starts_with("Imran")).map(it => it.thanks)
-    == ["A knock-on effect"]
-}
-
-test "in any season, what the twin lacked is counted and shown as the plumbers' calls have it" {
-  set_time_limit(120s)
-  season = each(Routine.deputy, :rota).play(each(5, 6, 8))
-  saved = season.calls.filter(it => it.verdict() == :saved).reversed()
-  lacked = Fitting.all.filter(fitting => saved.any(it => peek.missing(it.twin).has(fitting)))
-  labels = Map.of(lacked, fitting => {
-    (fitting, "{fitting.label} {saved.count(it => peek.missing(it.twin).has(fitting))}")
-  })
-
-  tab = open_season(season)
-  open_the_twin_lacked(tab)
-  expect choices(tab).sorted() == labels.values().sorted()
-
-  // Ticking all that the hardest sale lacked shows whether a sale can come up twice.
-  hardest = saved.max_by(it => peek.missing(it.twin).size) else panic("nothing was saved")
-  ticked = peek.missing(hardest.twin)
-  expect ticked.size > 1
-  for fitting in ticked { tab.click(css("#books label", text: labels[fitting])) }
-  shown = saved.filter(call => peek.missing(call.twin).any(it => ticked.has(it)))
-  first_page = shown[..min(shown.size, 10)]
-  expect cells(tab, 1) == first_page.map(it => calendar.date_and_time(it.hour))
-  expect cells(tab, 4)
-    == first_page.map(call => peek.missing(call.twin).map(it => it.label).join(", "))
 }
 
 test "a search for a day or a week finds just its plumbers, and other words narrow that" {
@@ -278,7 +288,7 @@ test "a search for a day leaves a filter all its choices, and they count that da
   tab = rescue_the_solder()
   tab.click("Every plumber")
   search(tab, "Mon wk 1")
-  tab.click(css("#books button:not(th *)", text: "Outcome"))
+  open_filter(tab, "Outcome")
   expect choices(tab) == ["Saved 0", "Sold 12", "Walked away 0"]
   search(tab, "Mon wk 3")
   expect choices(tab) == ["Saved 3", "Sold 7", "Walked away 2"]
