@@ -55,6 +55,20 @@ test "a suspect's sheet says who points to it, until it's counted" {
   expect tab.texts(css("#verdict .badge")) == ["No concern"]
 }
 
+test "a record below zero is tagged and explained, until it's counted" {
+  tab = open_season(left_alone(174, seed: 8))
+  expect tab.texts(css("#clock")) == ["Friday 12:00 week 3 of 8"]
+  expect tab.texts(css("[data-bin=tee_15] .concern")) == ["Below zero"]
+  tab.click(css("[data-bin=tee_15]"))
+  expect tab.texts(css("#verdict .badge")) == ["Record below zero"]
+  expect tab.texts(css("#verdict")) == [
+    "Record below zero The record says −3, which no shelf can hold. 24 on order, due Monday 06:00.",
+  ]
+  tab.click(css("dialog [aria-label^=Count]"))
+  expect tab.texts(css("dialog .finding")) == ["Found 3. Record corrected by +6."]
+  expect tab.texts(css("#verdict .badge")) == ["No concern"]
+}
+
 const order_button = "dialog [aria-label^=Order]"
 
 test "a record at or above its reorder point can't be ordered for, whatever a peek shows" {

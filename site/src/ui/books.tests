@@ -211,6 +211,16 @@ test "in any season, what the twin lacked is counted and shown as the plumbers' 
     == first_page.map(call => peek.missing(call.twin).map(it => it.label).join(", "))
 }
 
+test "the filter of outcomes finds the sales that only the twin made" {
+  set_time_limit(120s)
+  tab = open_season(Routine.deputy.play(4))
+  tab.click("Every plumber")
+  open_filter(tab, "Outcome")
+  tab.click(css("#books label", text: "Knock-on loss 4"))
+  expect cells(tab, 2).map(it => it.cut(' ').0) == ["Val", "Jo", "Tariq", "Owen"]
+  expect cells(tab, 4) == List.filled(4, "£0.00")
+}
+
 // Searches
 
 test "a sale is found by its price as it's shown" {
@@ -244,6 +254,18 @@ test "a search for a day or a week finds just its plumbers, and other words narr
   expect cells(tab, 1) == ["Mon wk 8, 17:00", "Mon wk 8, 11:00", "Mon wk 8, 06:00"]
 }
 
+test "money sorts by its amount, and the sort stays through a search for a week or an hour" {
+  set_time_limit(120s)
+  tab = open_season(left_alone(calendar.season_end))
+  tab.click("Every plumber")
+  for _ in 0..2 { tab.click("Paid") }
+  expect cells(tab, 4)[..3] == ["£111.00", "£106.70", "£103.30"]
+  search(tab, "wk 4")
+  expect cells(tab, 4)[..3] == ["£106.70", "£103.30", "£102.90"]
+  search(tab, "Mon wk 1, 06:00")
+  expect cells(tab, 4) == ["£45.40"] and cells(tab, 2)[0].starts_with("Tariq")
+}
+
 test "a search for a day finds it in any column" {
   set_time_limit(120s)
   tab = a_week_after_ordering()
@@ -251,6 +273,16 @@ test "a search for a day finds it in any column" {
   expect cells(tab, 5).size == 7
   search(tab, "Thu wk 3")
   expect cells(tab, 1).map(it => "{it.first_bytes(8)}") == List.filled(3, "Thu wk 3")
+}
+
+test "a search for a day finds it in a hidden column" {
+  set_time_limit(120s)
+  tab = a_week_after_ordering()
+  tab.click("Columns")
+  tab.click(css("#books label", text: "Mostly thanks to"))
+  expect top_row(tab).size == 5
+  search(tab, "Mon wk 3")
+  expect cells(tab, 1).size == 7
 }
 
 // No season reaches week 10, so the model can look for a date as plain text.

@@ -33,6 +33,17 @@ test "the clock waits while a sheet is open, and then goes on" {
   expect tab.texts(css("#clock")) == ["Monday 07:00 week 3 of 8"]
 }
 
+test "the clock waits while the guide is open, and then goes on without another press" {
+  tab = open_tab("/")
+  tab.click("Play")
+  tab.click("How it works")
+  wait(10s)
+  expect tab.texts(css("#clock")) == ["Monday 06:00 week 3 of 8"]
+  tab.click("Back to the counter")
+  wait(1600ms)
+  expect tab.texts(css("#clock")) == ["Monday 07:00 week 3 of 8"]
+}
+
 // Pauses
 
 test "play pauses on a flagged morning, unless it's told to keep going" {

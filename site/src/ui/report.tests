@@ -34,6 +34,18 @@ test "a manager who leaves it all to the deputy ties with the deputy, and her ac
   expect (tab.attribute(css("#report li:last-child .bar"), "style") else "").contains("78%")
 }
 
+test "the account of the deputy's first season has each sum" {
+  tab = open_season(Routine.deputy.play(4))
+  expect tab.texts(css("#report dl > div")) == [
+    "Whole sales saved £6,958.80",
+    "4 sales that only the twin made −£166.20",
+    "Extras on other tickets £816.00",
+    "Cost of those goods, at 60% −£4,565.16",
+    "19 counts, 9 transfers −£211.00",
+    "Profit added £2,832.44",
+  ]
+}
+
 test "a manager who does nothing comes last, sees the empty bins, and can try again" {
   tab = open_tab("/")
   first_screen = tab.screen()

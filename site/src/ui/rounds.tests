@@ -36,6 +36,18 @@ test "the first morning suggests three suspects, and says why" {
   )
 }
 
+test "the list, the sheet and the wall each have their own words for a concern" {
+  tab = open_season(left_alone(120, seed: 18))
+  tab.click("Next morning")
+  expect tab.texts(css("#suggestions li:nth-child(3) :is(h3, .badge, .note)"))
+    == ["P-trap", "Routine", "Handled 40 times since it was last counted."]
+  expect tab.count(css("[data-bin=p_trap] .concern")) == 0
+  expect tab.texts(css("#suggestions li")).any(it => it.starts_with("Gate valve Going quiet"))
+  expect tab.texts(css("[data-bin=gate_valve] .concern")) == ["Quiet"]
+  tab.click(css("[data-bin=p_trap]"))
+  expect tab.texts(css("#verdict .badge")) == ["No concern"]
+}
+
 test "a count corrects the record, once, and an empty bin is then offered a transfer" {
   tab = open_tab("/")
   tab.double_click("Count Solder reel")
@@ -191,6 +203,28 @@ test "an order is offered beside the transfer, and is placed once" {
   expect tab.texts(css("[data-bin=solder] :is(.coming, .recorded)")) == ["+15", "0"]
   expect tab.texts(css("#counts-left, #transfers-left, #orders-left"))
     == ["3 counts left", "2 transfers left", "1 order left"]
+}
+
+test "a van can follow her order, and stays in the yard for two hours while the order is awaited" {
+  set_time_limit(120s)
+  tab = open_tab("/")
+  for verb in ["Count", "Order", "Transfer"] { tab.click("{verb} Solder reel") }
+  expect tab.texts(css(".shortage")) == ["0 on record. 30 on order, the first due Monday 08:00."]
+  expect tab.texts(css("#suggestions li:first-child button"))
+    == ["Van on the road", "Already on order"]
+  tab.type("On a flagged morning", "Keep playing")
+  tab.click("Play")
+  for (time, is_in_yard) in [("07:00", false), ("08:00", true), ("09:00", true), ("10:00", false)] {
+    wait(1510ms)
+    expect tab.texts(css("#clock")) == ["Monday {time} week 3 of 8"]
+    expect tab.texts(css(".vehicle.here")).has("URGENT") == is_in_yard
+    if time == "08:00" {
+      expect tab.texts(css("#goods-in")) == ["Booked in today: 15 × Solder reel"]
+      tab.click(css("[data-bin=solder]"))
+      expect tab.has_text(css("#verdict"), "15 on order, due Wednesday 06:00.")
+      tab.click("Close")
+    }
+  }
 }
 
 test "an unlisted bin that's running out is offered an order too" {

@@ -3,7 +3,7 @@ import test_tabs { BrowserTab, css, open_blank_tab, open_tab, wait }
 import ../catalogue { Fitting }
 import ../season/diary { Diary }
 import ../season/season { Decision, Errand }
-import ./steps { rescue_the_solder }
+import ./steps { count_from_the_wall, rescue_the_solder }
 
 with test_tabs
 
@@ -174,6 +174,18 @@ test "an errand that's run just as the other window passes an hour is cancelled,
     window.reload()
     expect window.texts(allowances) == left and counted(window) == counts
   }
+}
+
+test "the message about a cancelled errand says which it was, and stays" {
+  window = open_window("only", Diary { seed: 4, now: 300 })
+  count_from_the_wall(window, :flux)
+  window.store(:local, "stock-watch", json.encode(Diary { seed: 4, now: 301 }))
+  expect window.texts(css("#clock")) == ["Monday 07:00 week 6 of 8"]
+  expect window.texts(css(".scoreboard dd"))[4] == "£0.00"
+  message = "The count of Flux paste on Mon wk 6, 06:00 was cancelled, because another window acted at the same moment. It cost nothing."
+  expect window.has_text(css(".toast"), message)
+  wait(1m)
+  expect window.has_text(css(".toast"), message)
 }
 
 type Move = save_again | skip_a_day | order_solder | count_isolator
