@@ -17,6 +17,6 @@ limits site
   // Whatever is added to the floor is closed to the page, so a new method can't leak a shelf.
   only site/src/floor/, site/src/season/season may use site/src/floor/ except site/src/floor/peek.stet, site/src/floor/stockroom.Stockroom.bin, site/src/floor/bin.Bin.recorded_history
   // A count or a sale would give a shelf away even on a copy, so few files may make one.
-  only site/src/season/diary, site/src/season/routine, site/src/ui/session may use site/src/season/season.Season.order, site/src/season/season.Season.advance, site/src/season/season.Season.run_until, site/src/season/routine.Routine.do_rounds, site/src/season/routine.Routine.begin_hour, site/src/season/routine.Routine.play, site/src/season/diary.Diary.replay
+  only site/src/season/diary, site/src/season/routine, site/src/ui/session may use site/src/season/season.Season.run_errand, site/src/season/season.Season.advance, site/src/season/season.Season.run_until, site/src/season/routine.Routine.do_rounds, site/src/season/routine.Routine.begin_hour, site/src/season/routine.Routine.play, site/src/season/diary.Diary.replay
 
 ui site/

@@ -12,7 +12,7 @@ test "a transfer is offered by the record, whether the shelf is bare or full" {
 test "an offer stays while its van is on the road, though no second van is advised" {
   var season = with_flux(Stocktake { recorded: 0, real: 0 })
   expect to_transfer(season) == [:flux]
-  season.order(:transfer, :flux)
+  season.run_errand(:transfer, :flux)
   expect running_out(season) == [:flux] and to_transfer(season) == []
   season.run_until(2)
   expect running_out(season) == []
@@ -45,12 +45,12 @@ test "each count moves the points, and the morning's list stands" {
   ]
   expect listed(season) == [:solder, :isolator, :bend_32]
 
-  season.order(:count, :bend_32)
+  season.run_errand(:count, :bend_32)
   expect open_leads(season).size == 9 and halves(season)[1] == (:isolator, 6)
-  season.order(:count, :solder)
+  season.run_errand(:count, :solder)
   expect solved_leads(season) == 5
   expect halves(season) == [(:isolator, 6), (:tee_15, 1), (:appliance_valve, 1)]
-  season.order(:count, :isolator)
+  season.run_errand(:count, :isolator)
   expect solved_leads(season) == 8 and open_leads(season) == ["Kwame"]
   expect listed(season) == [:solder, :isolator, :bend_32]
 }
@@ -68,7 +68,7 @@ test "Friday's last walk-out makes Monday's list, and is solved by a bin that is
   expect season.leads[11..].map(it => "{it.plumber}, {calendar.date_and_time(it.hour)}")
     == ["Owen, Fri wk 4, 17:00"]
   expect listed(season) == [:tee_22, :elbow_22, :gate_valve]
-  season.order(:count, :elbow_22)
+  season.run_errand(:count, :elbow_22)
   expect season.branch.bin(:elbow_22).card.counts().map(it => (it.recorded, it.found()))
     == [(26, 5)]
   expect solved_leads(season) == 9 and suspects(season) == []

@@ -7,8 +7,8 @@ import ./season { Errand }
 
 test "the van has the credit from when it arrives until the supplier could have, and then the count" {
   var season = without_flux()
-  season.order(:count, :flux)
-  season.order(:transfer, :flux)
+  season.run_errand(:count, :flux)
+  season.run_errand(:transfer, :flux)
   season.run_until(60)
   card = season.branch.bin(:flux).card
   expect remedy(card, 1) is none
@@ -18,18 +18,18 @@ test "the van has the credit from when it arrives until the supplier could have,
 
 test "a count has no credit if it came later, or was of a bin that the twin had stock in" {
   var season = without_flux()
-  season.order(:count, :solder)
+  season.run_errand(:count, :solder)
   season.run_until(5)
-  season.order(:count, :flux)
+  season.run_errand(:count, :flux)
   expect decision_behind(season, season.calls[4]) is none
 }
 
 test "a count has the credit for the order that it led to, even in the same hour" {
   var season = without_flux()
-  season.order(:count, :flux)
+  season.run_errand(:count, :flux)
   placed = each(0, 5)
   season.run_until(placed)
-  season.order(:order, :flux)
+  season.run_errand(:order, :flux)
   season.run_until(60)
   saved = season.calls.filter(it => it.verdict() == :saved)
   count = Decision { hour: 0, errand: :count, fitting: :flux }
@@ -39,9 +39,9 @@ test "a count has the credit for the order that it led to, even in the same hour
 
 test "a count has no credit for an order that came first in its hour, whoever placed it" {
   var season = with_flux(Stocktake { recorded: 5, real: 0 })
-  if each(true, false) { season.order(:order, :flux) } else { season.run_until(12) }
+  if each(true, false) { season.run_errand(:order, :flux) } else { season.run_until(12) }
   due = season.now() + 24
-  season.order(:count, :flux)
+  season.run_errand(:count, :flux)
   season.run_until(60)
   expect season.calls[due].here.is_sold
   expect remedy(season.branch.bin(:flux).card, due) is none
@@ -84,7 +84,7 @@ test "whatever has the credit was really decided, and had brought stock in by th
 test "her order has the credit from when it's booked in, and the morning's order never has" {
   var season = with_flux(Stocktake { recorded: 5, real: 0 })
   is_hers = each(true, false)
-  if is_hers { season.order(:order, :flux) }
+  if is_hers { season.run_errand(:order, :flux) }
   season.run_until(60)
   card = season.branch.bin(:flux).card
   order: Decision? = if is_hers {

@@ -77,7 +77,7 @@ pub fn Diary.replay(self) -> Season? {
     season.run_until(decision.hour)
 
     // An older save may have a van that could never arrive, which is left out and so refunded.
-    season.order(decision.errand, decision.fitting) catch why {
+    season.run_errand(decision.errand, decision.fitting) catch why {
       if why != :too_late or decision.errand != :transfer { return none }
     }
   }

@@ -10,7 +10,7 @@ test "a saved diary brings back the same season" (
 ) {
   var season = Season.at_handover(seed)
   for (errand, fitting, pause) in steps {
-    if season.refusal(errand, fitting) is none { season.order(errand, fitting) }
+    if season.refusal(errand, fitting) is none { season.run_errand(errand, fitting) }
     season.run_until(season.now() + pause)
   }
 

@@ -54,8 +54,8 @@ pub fn left_alone(hour: Int, seed: Int = 4) -> Season {
 // bins, and then only lets time pass.
 pub fn after_the_first_counts(hour: Int) -> Season {
   var season = Season.at_handover(4)
-  for fitting in [Fitting.bend_32, :solder, :isolator] { season.order(:count, fitting) }
-  for fitting in [Fitting.solder, :isolator] { season.order(:transfer, fitting) }
+  for fitting in [Fitting.bend_32, :solder, :isolator] { season.run_errand(:count, fitting) }
+  for fitting in [Fitting.solder, :isolator] { season.run_errand(:transfer, fitting) }
   season.run_until(hour)
   season
 }

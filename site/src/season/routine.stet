@@ -20,7 +20,7 @@ pub fn Routine.begin_hour(self, edit season: Season) {
   }
 
   claim before ask_for(_, errand, _) { errand != :order }
-  claim never uses Season.order except [ask_for, count_suspects]
+  claim never uses Season.run_errand except [ask_for, count_suspects]
   claim never uses Season.advance
 
   if calendar.is_morning(season.now()) {
@@ -44,7 +44,7 @@ pub fn Routine.do_rounds(self, edit season: Season) {
   }
 
   // Nor can it learn about a shelf by trying a count or an hour on a copy.
-  claim never uses Season.order except [ask_for, count_suspects]
+  claim never uses Season.run_errand except [ask_for, count_suspects]
   claim never uses Season.advance
 
   if self == :deputy { count_suspects(edit season) }
@@ -54,17 +54,17 @@ pub fn Routine.do_rounds(self, edit season: Season) {
 
 // One count can clear other suspects or add to their points, so they're ranked afresh each time.
 fn count_suspects(edit season: Season) {
-  claim before Season.order(current, errand, fitting) {
+  claim before Season.run_errand(current, errand, fitting) {
     errand == :count and advice.next_suspect(current) == fitting
   }
 
   claim advice.next_suspect(season) is none
 
   // Every count is charged for, so none was tried on a copy.
-  claim season.decisions.size == (old season).decisions.size + Season.order.calls.size
+  claim season.decisions.size == (old season).decisions.size + Season.run_errand.calls.size
 
   while advice.next_suspect(season) is some(fitting) {
-    season.order(:count, fitting) catch _ { panic("the next suspect may be counted") }
+    season.run_errand(:count, fitting) catch _ { panic("the next suspect may be counted") }
   }
 }
 
@@ -87,13 +87,13 @@ pub proof fn counts_ignore_the_shelves(routine: Routine, one: Season, other: Sea
 
 // Some may be refused, since the manager may have run them already, or used up the day's allowance.
 fn ask_for(edit season: Season, errand: Errand, fittings: [Fitting]) {
-  claim Season.order.calls.size == fittings.size
-  claim before Season.order(_, asked, fitting) {
-    asked == errand and fitting == fittings[Season.order.calls.size]
+  claim Season.run_errand.calls.size == fittings.size
+  claim before Season.run_errand(_, asked, fitting) {
+    asked == errand and fitting == fittings[Season.run_errand.calls.size]
   }
 
   for fitting in fittings {
-    season.order(errand, fitting) catch _ {}
+    season.run_errand(errand, fitting) catch _ {}
   }
 }
 

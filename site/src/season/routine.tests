@@ -12,7 +12,7 @@ test "the deputy counts nothing until a bin is flagged" {
 
 test "the deputy sends for a bin that's known to be empty, and only once" {
   var season = without_flux()
-  season.order(:count, :flux)
+  season.run_errand(:count, :flux)
   Routine.deputy.do_rounds(edit season)
   Routine.deputy.do_rounds(edit season)
   expect season.done_today(:transfer) == [:flux]
@@ -62,7 +62,7 @@ test "the deputy ranks again after each count, and follows a lead up before the 
 
 test "the deputy passes over a suspect that was counted today, and the rota ignores a lead" {
   var season = with_lockshields(Stocktake { recorded: 4, real: 0 }, [])
-  season.order(:count, :radiator_valve)
+  season.run_errand(:count, :radiator_valve)
   season.advance()
   Routine.rota.begin_hour(edit season)
   expect errands_at(season, 1) == "" and advice.suspects(season)[0].fitting == :radiator_valve

@@ -5,8 +5,8 @@ import ./fixtures { left_alone, without_flux }
 
 test "profit is the margin on the extra takings, less the errands" {
   var season = without_flux()
-  season.order(:count, :flux)
-  season.order(:transfer, :flux)
+  season.run_errand(:count, :flux)
+  season.run_errand(:transfer, :flux)
   season.run_until(12)
 
   // Two plumbers leave before the van comes, and the other ten spend £30.90 each.
@@ -32,7 +32,7 @@ test "a saved sale that leaves too little for a later one is charged with that l
     visits: fixture.script.visits[..3] + [solder_only],
   })
 
-  season.order(:transfer, :flux)
+  season.run_errand(:transfer, :flux)
   season.run_until(4)
   score = Score(season, 0)
   expect (score.saved, score.knock_on, score.knock_on_pence) == (1, 1, 500 * 2150)

@@ -276,7 +276,7 @@ pub fn Season.refusal(self, errand: Errand, fitting: Fitting) -> Refusal? {
   if errand == :order and not bin.card.is_short() { :already_on_order } else { none }
 }
 
-pub fn Season.order(edit self, errand: Errand, fitting: Fitting) {
+pub fn Season.run_errand(edit self, errand: Errand, fitting: Fitting) {
   claim fails == (old @refusal(errand, fitting) is not none)
   claim if fails { identical(self, old self) }
   claim if succeeds {

@@ -13,7 +13,7 @@ test "left alone, a secretly empty bin is never reordered, and every sale is los
 
 test "a count brings an order next morning, and its carton of 15 saves 15 whole sales" {
   var season = without_flux()
-  season.order(:count, :flux)
+  season.run_errand(:count, :flux)
   season.run_until(60)
   saved = season.calls.filter(call => call.verdict() == :saved)
   expect (saved.size, saved[0].hour, saved[0].here.pence) == (15, 36, 3090)
@@ -24,7 +24,7 @@ test "a count mends a record below zero, and the next review goes by what it fou
   var season = with_flux(Stocktake { recorded: 1, real })
   season.run_until(4)
   expect season.branch.bin(:flux).card.recorded == -3
-  season.order(:count, :flux)
+  season.run_errand(:count, :flux)
   expect season.branch.bin(:flux).card.counts().map(it => (it.hour, it.correction))
     == [(4, correction)]
   season.run_until(12)
@@ -34,8 +34,8 @@ test "a count mends a record below zero, and the next review goes by what it fou
 test "a transfer comes in two hours, and the shortage that it covers isn't ordered again" {
   var season = without_flux()
   season.run_until(11)
-  season.order(:count, :flux)
-  season.order(:transfer, :flux)
+  season.run_errand(:count, :flux)
+  season.run_errand(:transfer, :flux)
   season.run_until(14)
   expect season.calls[11..].map(call => call.verdict()) == [:lost, :lost, :saved]
   expect season.branch.bin(:flux).card.on_order() == 0
@@ -45,8 +45,8 @@ test "the day's list stands through a count and a delivery, and is renewed next 
   var season = without_flux()
   season.run_until(36)
   morning_list = season.suggestions
-  season.order(:count, morning_list[0].fitting)
-  season.order(:transfer, morning_list[1].fitting)
+  season.run_errand(:count, morning_list[0].fitting)
+  season.run_errand(:transfer, morning_list[1].fitting)
   season.run_until(47)
   expect season.suggestions == morning_list
   expect morning_list.map(it => it.fitting) == [:solder, :flux, :isolator]
@@ -56,8 +56,8 @@ test "the day's list stands through a count and a delivery, and is renewed next 
 
 test "a day has four counts and two transfers, and no bin gets the same one twice" {
   var season = without_flux()
-  for fitting in Fitting.all[..4] { season.order(:count, fitting) }
-  for fitting in Fitting.all[..2] { season.order(:transfer, fitting) }
+  for fitting in Fitting.all[..4] { season.run_errand(:count, fitting) }
+  for fitting in Fitting.all[..2] { season.run_errand(:transfer, fitting) }
   expect season.refusal(:count, :elbow_15) == :counted_today
   expect season.refusal(:transfer, :elbow_15) == :van_on_the_road
   season.run_until(11)
@@ -71,15 +71,15 @@ test "a day has four counts and two transfers, and no bin gets the same one twic
 test "a day has two orders, apart from its counts and transfers" {
   opening = Stockroom(_ => Stocktake { recorded: 500, real: 0 })
   var season = Season(Script { seed: 0, opening, visits: without_flux().script.visits })
-  for fitting in Fitting.all[..3] { season.order(:count, fitting) }
-  for fitting in Fitting.all[..2] { season.order(:order, fitting) }
+  for fitting in Fitting.all[..3] { season.run_errand(:count, fitting) }
+  for fitting in Fitting.all[..2] { season.run_errand(:order, fitting) }
   expect Errand.all.map(errand => season.left_today(errand)) == [1, 2, 0]
   season.run_until(11)
   expect season.refusal(:order, :tee_15) == :none_left_today
   expect season.refusal(:order, :flux) == :enough_on_record
   season.run_until(12)
-  for fitting in [Fitting.flux, :solder, :fill_valve] { season.order(:count, fitting) }
-  for fitting in [Fitting.flux, :solder] { season.order(:order, fitting) }
+  for fitting in [Fitting.flux, :solder, :fill_valve] { season.run_errand(:count, fitting) }
+  for fitting in [Fitting.flux, :solder] { season.run_errand(:order, fitting) }
 
   // Fill valves take four days, and this season has five.
   expect season.refusal(:order, :fill_valve) == :too_late
@@ -88,22 +88,22 @@ test "a day has two orders, apart from its counts and transfers" {
 test "a shortage that an order or a van covers isn't ordered again, by her or next morning" {
   var season = without_flux()
   season.run_until(11)
-  season.order(:count, :flux)
-  season.order(each(Errand.order, :transfer), :flux)
-  expect season.order(:order, :flux) fails Refusal.already_on_order
+  season.run_errand(:count, :flux)
+  season.run_errand(each(Errand.order, :transfer), :flux)
+  expect season.run_errand(:order, :flux) fails Refusal.already_on_order
   season.advance()
-  expect season.order(:order, :flux) fails Refusal.already_on_order
+  expect season.run_errand(:order, :flux) fails Refusal.already_on_order
   expect season.branch.bin(:flux).card.on_order() == 15 and season.decisions.size == 2
 }
 
 test "an order is for just the part of a shortage that isn't on order yet" {
   var season = with_flux(Stocktake { recorded: 1, real: 40 })
   has_ordered = each(false, true)
-  if has_ordered { season.order(:order, :flux) }
+  if has_ordered { season.run_errand(:order, :flux) }
 
   // The record falls to −5, which is 16 short of the reorder point. A carton holds 15.
   season.run_until(6)
-  season.order(:order, :flux)
+  season.run_errand(:order, :flux)
   cartons: List<Int> = if has_ordered { [1, 1] } else { [2] }
   expect season.branch.bin(:flux).card.awaited.map(it => Int(it.cartons)) == cartons
 }
@@ -115,7 +115,7 @@ test "whatever the manager does, the supplier is only asked to cover a new short
   var season = Season.at_handover(seed)
   for (pause, errand, fitting) in steps {
     season.run_until(season.now() + pause)
-    if season.refusal(errand, fitting) is none { season.order(errand, fitting) }
+    if season.refusal(errand, fitting) is none { season.run_errand(errand, fitting) }
   }
 
   for bin in season.branch.bins {
@@ -148,7 +148,7 @@ test "whatever came before, an order is refused or placed as the rules say" (
     fitting = lowest[Int(choice) % 6]
     for errand in errands {
       if errand == :order { expect_order(season, fitting) }
-      if season.refusal(errand, fitting) is none { season.order(errand, fitting) }
+      if season.refusal(errand, fitting) is none { season.run_errand(errand, fitting) }
     }
   }
 }
@@ -173,7 +173,7 @@ fn expect_order(season: Season, fitting: Fitting) {
   if reason is not none { return }
 
   var later = copy season
-  later.order(:order, fitting)
+  later.run_errand(:order, fitting)
   placed = later.branch.bin(fitting).card.awaited[card.awaited.size..]
   expect placed.map(it => (it.source == :supplier, Int(it.cartons), it.placed, it.due))
     == [(true, cartons, now, due)]
@@ -182,9 +182,9 @@ fn expect_order(season: Season, fitting: Fitting) {
 test "a van that would come after the season's last plumber isn't charged for" {
   var season = without_flux()
   season.run_until(57)
-  season.order(:transfer, :flux)
+  season.run_errand(:transfer, :flux)
   season.advance()
-  expect season.order(:transfer, :solder) fails _
+  expect season.run_errand(:transfer, :solder) fails _
   season.run_until(60)
   expect season.calls[59].verdict() == :saved and season.decisions.size == 1
 }
@@ -194,7 +194,7 @@ fn suspects_of(followed: Lead) -> List<Fitting> { followed.suspects.map(it => it
 test "a walk-out that the records explain opens no lead, whatever is on order" {
   var season =
     with_lockshields(Stocktake { recorded: 3, real: 3 }, [wanting([(:lockshield, Need(4))])])
-  season.order(:transfer, :lockshield)
+  season.run_errand(:transfer, :lockshield)
 
   // The van is booked in just after the second plumber has left.
   season.run_until(2)
@@ -214,7 +214,7 @@ test "a sale clears a suspect unless a van came after the walk-out, even in the 
   is_second_lead = each(false, true)
   later: List<Visit> = if is_second_lead { [flux, both, valve] } else { [flux, valve] }
   var season = with_lockshields(Stocktake { recorded: 4, real: 3 }, later)
-  season.order(:transfer, :radiator_valve)
+  season.run_errand(:transfer, :radiator_valve)
   season.run_until(4)
   expect suspects_of(season.leads[0]) == [:lockshield, :radiator_valve]
 
@@ -294,7 +294,7 @@ test "whatever the manager does, the leads match the model, and no sale clears a
     // A small choice falls on a suspect.
     bins = season.leads.flat_map(suspects_of) + Fitting.all
     fitting = bins[Int(choice) % bins.size]
-    if season.refusal(errand, fitting) is none { season.order(errand, fitting) }
+    if season.refusal(errand, fitting) is none { season.run_errand(errand, fitting) }
     expect_stories(season)
 
     for recent in season.leads.filter(it => it.solved_by is none and season.now() < it.hour + 60) {

@@ -46,8 +46,8 @@ test "each saved sale is listed whole, with what saved it" {
 
 test "a sale that her own order saved is thanks to that order, even if she then counted the bin" {
   var season = left_alone(122, seed: 2)
-  season.order(:order, :solder)
-  if each(false, true) { season.order(:count, :solder) }
+  season.run_errand(:order, :solder)
+  if each(false, true) { season.run_errand(:count, :solder) }
   season.run_until(155)
   row = top_row(open_season(season))
   expect row[0] == "Wed wk 3, 16:00" and row[1].starts_with("Kwame")

@@ -26,7 +26,7 @@ pub view ErrandButton(errand: Errand, fitting: Fitting, is_brief: Bool = false) 
     class="small"
     aria-label="{verb(errand)} {fitting.label}"
     disabled={@refusal is not none}
-    on.click={session.order(errand, fitting)}
+    on.click={session.run_errand(errand, fitting)}
   >
     <Icon name={icon(errand)}/>
     match (@refusal, errand) {

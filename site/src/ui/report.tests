@@ -76,8 +76,8 @@ test "the deputy makes the same decisions under Play, under Next morning and in 
 
 test "her order is in her account and her standing, and her rivals have none" {
   var season = left_alone(455)
-  season.order(:count, :solder)
-  season.order(:order, :solder)
+  season.run_errand(:count, :solder)
+  season.run_errand(:order, :solder)
   season.run_until(480)
   tab = open_season(season)
   expect tab.texts(css("#report dl > div:nth-child(5) > *"))

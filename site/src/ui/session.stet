@@ -128,7 +128,7 @@ fn begin_hour() {
 
 fn pause_for_flags() {
   // A pause is advice too, so it can't learn about a shelf by trying a count or an hour on a copy.
-  claim Season.order never called and Season.advance never called
+  claim Season.run_errand never called and Season.advance never called
 
   flagged = advice.to_count(@season).size
   if flagged == 0 or not @is_playing { return }
@@ -138,7 +138,7 @@ fn pause_for_flags() {
 
 // A flagged morning or the season's end may have stopped the clock already.
 fn pause_for_lead() {
-  claim Season.order never called and Season.advance never called
+  claim Season.run_errand never called and Season.advance never called
 
   if not @is_playing { return }
   opened = advice.new_lead(@season) else return
@@ -153,11 +153,14 @@ pub fn set_on_flag(chosen: OnFlag) {
   save()
 }
 
-pub fn order(errand: Errand, fitting: Fitting) {
+pub fn run_errand(errand: Errand, fitting: Fitting) {
   // One press asks for that errand, once, and for no other.
-  claim Season.order(errand: errand, fitting: fitting) called and Season.order.calls.size == 1
+  claim Season.run_errand(errand: errand, fitting: fitting) called
+    and Season.run_errand.calls.size == 1
 
-  @season.order(errand, fitting) catch reason { toasts.show(words.refusal(reason), kind: :warning) }
+  @season.run_errand(errand, fitting) catch reason {
+    toasts.show(words.refusal(reason), kind: :warning)
+  }
 
   save()
 }
