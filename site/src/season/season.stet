@@ -248,6 +248,9 @@ pub fn Season.left_today(self, errand: Errand) -> Int {
   errand.most_a_day - @done_today(errand).size
 }
 
+// Why an errand can't be run now, or none if it can. Several reasons may apply, and the sequence in
+// which each errand tries them matters: the first is what its button says, and `Diary.replay`
+// forgives a van only if that's `:too_late`.
 pub fn Season.refusal(self, errand: Errand, fitting: Fitting) -> Refusal? {
   // An errand is allowed unless it's too late, the day's are used up, or it would be a repeat. For
   // an order, that's whenever the record and the stock on order leave no shortage.
@@ -266,14 +269,33 @@ pub fn Season.refusal(self, errand: Errand, fitting: Fitting) -> Refusal? {
     == (done_at < @script.visits.size and today.size < errand.most_a_day and not is_repeat)
 
   if @is_over() { return :season_over }
-  bin = @branch.bin(fitting)
-  if errand == :count and @done_today(:count).has(fitting) { return :counted_today }
-  if errand == :transfer and bin.card.awaits_van() { return :van_on_the_road }
-  if errand == :transfer and not @lasts_until(@now() + van_hours) { return :too_late }
-  if errand == :order and bin.card.recorded >= reorder_point(fitting) { return :enough_on_record }
-  if errand == :order and not @lasts_until(@now() + supplier_hours(fitting)) { return :too_late }
-  if @left_today(errand) <= 0 { return :none_left_today }
-  if errand == :order and not bin.card.is_short() { :already_on_order } else { none }
+  match errand {
+    :count => @count_refusal(fitting)
+    :transfer => @transfer_refusal(fitting)
+    :order => @order_refusal(fitting)
+  }
+}
+
+fn Season.count_refusal(self, fitting: Fitting) -> Refusal? {
+  if @done_today(:count).has(fitting) { return :counted_today }
+  if @left_today(:count) <= 0 { return :none_left_today }
+  none
+}
+
+fn Season.transfer_refusal(self, fitting: Fitting) -> Refusal? {
+  if @branch.bin(fitting).card.awaits_van() { return :van_on_the_road }
+  if not @lasts_until(@now() + van_hours) { return :too_late }
+  if @left_today(:transfer) <= 0 { return :none_left_today }
+  none
+}
+
+fn Season.order_refusal(self, fitting: Fitting) -> Refusal? {
+  card = @branch.bin(fitting).card
+  if card.recorded >= reorder_point(fitting) { return :enough_on_record }
+  if not @lasts_until(@now() + supplier_hours(fitting)) { return :too_late }
+  if @left_today(:order) <= 0 { return :none_left_today }
+  if not card.is_short() { return :already_on_order }
+  none
 }
 
 pub fn Season.run_errand(edit self, errand: Errand, fitting: Fitting) {
