@@ -1,6 +1,6 @@
 // A bin is a real shelf, together with the card that's meant to describe it.
 import ../catalogue { Fitting }
-import ../office/card { Card, Entry, Order }
+import ../office/card { Card, Entry, Shipment }
 
 // The ways in which a shelf changes without the office knowing.
 pub table Mistake | label: Str {
@@ -67,7 +67,7 @@ pub spec fn Bin.is_counted(self, before: Bin, hour: Int) -> Bool {
     and line.change == before.shelf - before.card.recorded
     and @shelf == before.shelf
     and @slips == before.slips
-    and @card.has_same_orders(before.card)
+    and @card.has_same_shipments(before.card)
 }
 
 // Returns the correction that was logged.
@@ -81,7 +81,7 @@ internal fn Bin.count(edit self, hour: Int) -> Int {
   @card.count(hour, @shelf)
 }
 
-// Placing an order moves no stock, on the shelf or on paper.
+// Sending for stock moves none, on the shelf or on paper.
 pub spec fn Bin.has_same_stock(self, before: Bin) -> Bool {
   @shelf == before.shelf
     and @slips == before.slips
@@ -98,11 +98,11 @@ internal fn Bin.reorder(edit self, hour: Int, is_errand: Bool = false) {
 
 internal fn Bin.send_van(edit self, hour: Int) { @card.send_van(hour) }
 
-// Whether these orders really reached the shelf. A van's always does, and a supplier's lacks at
+// Whether these shipments really reached the shelf. A van's always does, and a supplier's lacks at
 // most a carton, and none unless some delivery was to be short.
-pub spec fn Bin.has_put_away(self, before: Bin, orders: [Order], short: [Int]) -> Bool {
-  lacking = before.shelf + orders.sum(it => it.cartons) * @card.fitting.carton - @shelf
-  most_short = if short.is_empty() { 0 } else { orders.count(it => it.source == :supplier) }
+pub spec fn Bin.has_put_away(self, before: Bin, shipments: [Shipment], short: [Int]) -> Bool {
+  lacking = before.shelf + shipments.sum(it => it.cartons) * @card.fitting.carton - @shelf
+  most_short = if short.is_empty() { 0 } else { shipments.count(it => it.source == :supplier) }
   0 <= lacking <= most_short * @card.fitting.carton
 }
 
@@ -117,17 +117,18 @@ internal fn Bin.receive(edit self, hour: Int, short: [Int]) {
   claim @card.has_same_errands(old @card)
   claim @has_put_away(old self, old @card.due_by(hour), short)
 
-  spec var booked: [Order] = []
-  while @card.receive(hour) is some(order) {
+  spec var booked: [Shipment] = []
+  while @card.receive(hour) is some(shipment) {
     invariant @card.fitting == old @card.fitting and @card.has_same_errands(old @card)
     invariant @card.has_booked_in(old @card, booked, hour)
     invariant @has_put_away(old self, booked, short)
     invariant booked + @card.due_by(hour) == old @card.due_by(hour)
     invariant @card.due_after(hour) == old @card.due_after(hour)
 
-    spec booked = booked + [order]
-    @shelf += order.cartons * @card.fitting.carton
-    if order.source == :supplier and short.has(@card.received.count(it => it.source == :supplier)) {
+    spec booked = booked + [shipment]
+    @shelf += shipment.cartons * @card.fitting.carton
+    if shipment.source == :supplier
+        and short.has(@card.received.count(it => it.source == :supplier)) {
       @slip(hour, :short_delivery, -@card.fitting.carton)
     }
   }

@@ -191,8 +191,8 @@ pub fn Stockroom.send_van(edit self, hour: Int, fitting: Fitting) {
   @bins[Int(fitting)].send_van(hour)
 }
 
-// Gives one bin the review that it would otherwise wait until morning for.
-pub fn Stockroom.order_now(edit self, hour: Int, fitting: Fitting) {
+// The manager's own order gives one bin the review that it would otherwise wait until morning for.
+pub fn Stockroom.place_own_order(edit self, hour: Int, fitting: Fitting) {
   spec before = old @bin(fitting)
   claim @bin(fitting).card.is_reviewed(before.card.awaited, hour, is_errand: true)
   claim @bin(fitting).has_same_stock(before) and @differs_only_in(fitting, old self)

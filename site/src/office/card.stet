@@ -28,10 +28,12 @@ pub table Source | label: Str        | movement: Movement {
 
 pub type Cartons = Int where it >= 1
 
-// `recorded` and `on_order` are what the card said just before the order was placed.
-pub data Order {
+// Stock that's been sent for: an order from the supplier, or a van from another branch. Both count
+// as stock on order. `recorded` and `on_order` are what the card said just before it was sent for.
+pub data Shipment {
   source: Source,
-  // This is false for the orders that the office places by itself each morning, which are free.
+  // This is true for a van and for the manager's own order. It's false for the orders that the
+  // office places by itself each morning, which are free.
   is_errand: Bool,
   cartons: Cartons,
   placed: Int,
@@ -45,13 +47,13 @@ pub type Card {
   // This goes below zero if the till sells stock that the office didn't know it had.
   pub readonly recorded: Int,
   pub readonly ledger: List<Entry>,
-  pub readonly awaited: List<Order> = [],
-  pub readonly received: List<Order> = [],
+  pub readonly awaited: List<Shipment> = [],
+  pub readonly received: List<Shipment> = [],
 }
   // The record never changes without a line in the ledger.
   claim @recorded == @ledger.sum(entry => entry.change)
   // A bin never has two vans on the road.
-  claim @awaited.count(order => order.source == :van) <= 1
+  claim @awaited.count(it => it.source == :van) <= 1
 
 pub fn Card.new(fitting: Fitting, recorded: Int) -> Card {
   Card { fitting, recorded, ledger: [Entry { hour: 0, movement: :opening, change: recorded }] }
@@ -68,13 +70,13 @@ pub fn reorder_point(fitting: Fitting) -> Int {
 
 pub fn supplier_hours(fitting: Fitting) -> Int { fitting.lead_days * calendar.hours_a_day }
 
-spec fn units_in(orders: [Order], fitting: Fitting) -> Int {
-  orders.sum(order => order.cartons) * fitting.carton
+spec fn units_in(shipments: [Shipment], fitting: Fitting) -> Int {
+  shipments.sum(it => it.cartons) * fitting.carton
 }
 
-// How far the record and these orders fall short of the reorder point.
-pub spec fn Card.shortage(self, orders: [Order]) -> Int {
-  reorder_point(@fitting) - @recorded - units_in(orders, @fitting)
+// How far the record and these shipments fall short of the reorder point.
+pub spec fn Card.shortage(self, shipments: [Shipment]) -> Int {
+  reorder_point(@fitting) - @recorded - units_in(shipments, @fitting)
 }
 
 pub fn Card.on_order(self) -> Int {
@@ -82,15 +84,15 @@ pub fn Card.on_order(self) -> Int {
   claim result % @fitting.carton == 0
   claim (result == 0) == @awaited.is_empty()
 
-  @awaited.sum(order => order.cartons) * @fitting.carton
+  @awaited.sum(it => it.cartons) * @fitting.carton
 }
 
 // The stock that the office can count on: what's recorded, and what's on its way.
 pub fn Card.position(self) -> Int { @recorded + @on_order() }
 
 pub fn Card.is_short(self) -> Bool { @position() < reorder_point(@fitting) }
-pub fn Card.awaits_van(self) -> Bool { @awaited.any(order => order.source == :van) }
-pub fn Card.next_due(self) -> Int? { @awaited.map(order => order.due).min() }
+pub fn Card.awaits_van(self) -> Bool { @awaited.any(it => it.source == :van) }
+pub fn Card.next_due(self) -> Int? { @awaited.map(it => it.due).min() }
 
 // How many cartons an order would be for, if the bin is short.
 pub fn Card.cartons_short(self) -> Int {
@@ -100,18 +102,18 @@ pub fn Card.cartons_short(self) -> Int {
 pub spec fn Card.counts_made(self) -> Int { @ledger.count(entry => entry.movement == :count) }
 
 pub spec fn Card.vans_sent(self) -> Int {
-  @received.count(order => order.source == :van) + @awaited.count(order => order.source == :van)
+  @received.count(it => it.source == :van) + @awaited.count(it => it.source == :van)
 }
 
-pub spec fn Card.orders_rung_in(self) -> Int {
-  @received.count(order => order.source == :supplier and order.is_errand)
-    + @awaited.count(order => order.source == :supplier and order.is_errand)
+pub spec fn Card.own_orders_placed(self) -> Int {
+  @received.count(it => it.source == :supplier and it.is_errand)
+    + @awaited.count(it => it.source == :supplier and it.is_errand)
 }
 
 pub spec fn Card.has_same_errands(self, before: Card) -> Bool {
   @counts_made() == before.counts_made()
     and @vans_sent() == before.vans_sent()
-    and @orders_rung_in() == before.orders_rung_in()
+    and @own_orders_placed() == before.own_orders_placed()
 }
 
 fn Card.post(edit self, hour: Int, movement: Movement, change: Int) {
@@ -120,10 +122,10 @@ fn Card.post(edit self, hour: Int, movement: Movement, change: Int) {
 }
 
 fn Card.place(edit self, source: Source, cartons: Cartons, placed: Int, due: Int, is_errand: Bool) {
-  // Every order is placed here, so no code can order what's already on its way.
+  // Every shipment is placed here, so no code can order what's already on its way.
   proved require if source == :supplier { @shortage(@awaited) > 0 } else { not @awaits_van() }
 
-  order = Order {
+  shipment = Shipment {
     source,
     is_errand,
     cartons,
@@ -133,7 +135,7 @@ fn Card.place(edit self, source: Source, cartons: Cartons, placed: Int, due: Int
     on_order: @on_order(),
   }
 
-  @awaited.push(order)
+  @awaited.push(shipment)
 }
 
 // Whether a sale of this many at this hour is all that has changed. A sale of none leaves no line.
@@ -144,10 +146,10 @@ pub spec fn Card.has_sold(self, before: Card, hour: Int, quantity: Int) -> Bool 
     and line.hour == hour
     and line.movement == :sale
     and line.change == -quantity
-    and @has_same_orders(before)
+    and @has_same_shipments(before)
 }
 
-pub spec fn Card.has_same_orders(self, before: Card) -> Bool {
+pub spec fn Card.has_same_shipments(self, before: Card) -> Bool {
   @awaited == before.awaited and @received == before.received
 }
 
@@ -191,17 +193,17 @@ pub fn Card.counts(self) -> List<Count> {
   counts
 }
 
-// Whether an order's line in the order book says truly when and why it was placed.
-spec fn Card.is_noted_on(self, order: Order, earlier: [Order], hour: Int) -> Bool {
-  order.placed == hour
-    and order.recorded == @recorded
-    and order.on_order == units_in(earlier, @fitting)
+// Whether a shipment's line in the order book says truly when and why it was placed.
+spec fn Card.is_noted_on(self, shipment: Shipment, earlier: [Shipment], hour: Int) -> Bool {
+  shipment.placed == hour
+    and shipment.recorded == @recorded
+    and shipment.on_order == units_in(earlier, @fitting)
 }
 
-// Whether a review at this hour added just what it should to the `earlier` orders. That's nothing
-// unless there was a shortage, and then one order to the supplier, of the fewest cartons that cover
-// it. Every caller up to the season claims this, so that none of them can add an order of its own.
-pub spec fn Card.is_reviewed(self, earlier: [Order], hour: Int, is_errand: Bool) -> Bool {
+// Whether a review at this hour added just what it should to the `earlier` shipments. That's
+// nothing unless there was a shortage, and then one order to the supplier, of the fewest cartons
+// that cover it. Every caller up to the season claims this, so that none can add another order.
+pub spec fn Card.is_reviewed(self, earlier: [Shipment], hour: Int, is_errand: Bool) -> Bool {
   shortage = @shortage(earlier)
   if shortage <= 0 { return @awaited == earlier }
   order = @awaited.last() else return false
@@ -232,14 +234,14 @@ pub fn Card.reorder(edit self, hour: Int, is_errand: Bool = false) {
   @place(:supplier, @cartons_short(), hour, hour + supplier_hours(@fitting), is_errand)
 }
 
-// Whether one van, with one carton, was added at this hour to the `earlier` orders.
-pub spec fn Card.has_new_van(self, earlier: [Order], hour: Int) -> Bool {
-  order = @awaited.last() else return false
-  @awaited == earlier + [order]
-    and order.source == :van
-    and order.cartons == 1
-    and @is_noted_on(order, earlier, hour)
-    and order.due == hour + van_hours
+// Whether one van, with one carton, was added at this hour to the `earlier` shipments.
+pub spec fn Card.has_new_van(self, earlier: [Shipment], hour: Int) -> Bool {
+  van = @awaited.last() else return false
+  @awaited == earlier + [van]
+    and van.source == :van
+    and van.cartons == 1
+    and @is_noted_on(van, earlier, hour)
+    and van.due == hour + van_hours
 }
 
 // Sends for one carton from another branch, unless one is already on the road.
@@ -255,36 +257,34 @@ pub fn Card.send_van(edit self, hour: Int) {
   if not @awaits_van() { @place(:van, 1, hour, hour + van_hours, is_errand: true) }
 }
 
-pub spec fn Card.due_by(self, hour: Int) -> [Order] { @awaited.filter(order => order.due <= hour) }
+pub spec fn Card.due_by(self, hour: Int) -> [Shipment] { @awaited.filter(it => it.due <= hour) }
 
-pub spec fn Card.due_after(self, hour: Int) -> [Order] {
-  @awaited.filter(order => order.due > hour)
-}
+pub spec fn Card.due_after(self, hour: Int) -> [Shipment] { @awaited.filter(it => it.due > hour) }
 
-// Whether these orders have been booked in at this hour, each by one line with the quantity on its
-// paperwork, and the ledger has gained nothing else.
-pub spec fn Card.has_booked_in(self, before: Card, orders: [Order], hour: Int) -> Bool {
+// Whether these shipments have been booked in at this hour, each by one line with the quantity on
+// its paperwork, and the ledger has gained nothing else.
+pub spec fn Card.has_booked_in(self, before: Card, shipments: [Shipment], hour: Int) -> Bool {
   start = before.ledger.size
-  @received == before.received + orders
-    and @ledger.size == start + orders.size
+  @received == before.received + shipments
+    and @ledger.size == start + shipments.size
     and @ledger[..start] == before.ledger
-    and every i, order in orders {
+    and every i, shipment in shipments {
       @ledger[start + i].hour == hour
-        and @ledger[start + i].movement == order.source.movement
-        and @ledger[start + i].change == order.cartons * @fitting.carton
+        and @ledger[start + i].movement == shipment.source.movement
+        and @ledger[start + i].change == shipment.cartons * @fitting.carton
     }
 }
 
-// Books in one order that's due, at the quantity on its paperwork, and returns it.
-pub fn Card.receive(edit self, hour: Int) -> Order? {
+// Books in one shipment that's due, at the quantity on its paperwork, and returns it.
+pub fn Card.receive(edit self, hour: Int) -> Shipment? {
   // The stock moves from "on order" to the record in one step, so no shortage appears between.
   claim @shortage(@awaited) == old @shortage(@awaited)
-  claim (result is none) == (every order in old @awaited { order.due > hour })
+  claim (result is none) == (every shipment in old @awaited { shipment.due > hour })
   claim @due_after(hour) == old @due_after(hour)
-  claim if result is some(order) { old @due_by(hour) == [order] + @due_by(hour) }
+  claim if result is some(shipment) { old @due_by(hour) == [shipment] + @due_by(hour) }
 
-  order = @awaited.remove(try @awaited.find_where(order => order.due <= hour))
-  @post(hour, order.source.movement, order.cartons * @fitting.carton)
-  @received.push(order)
-  order
+  shipment = @awaited.remove(try @awaited.find_where(it => it.due <= hour))
+  @post(hour, shipment.source.movement, shipment.cartons * @fitting.carton)
+  @received.push(shipment)
+  shipment
 }

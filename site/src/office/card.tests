@@ -4,7 +4,7 @@ expect reorder_point(:bath_flexi) == 16
 fn cartons_ordered(recorded: Int) -> List<Int> {
   var card = Card(:bath_flexi, recorded)
   card.reorder(0)
-  card.awaited.map(order => Int(order.cartons))
+  card.awaited.map(shipment => Int(shipment.cartons))
 }
 
 test "a shortage is covered by the fewest whole cartons" {
@@ -30,7 +30,7 @@ test "a transfer on the road counts as stock on order, and isn't sent twice" {
   card.send_van(11)
   card.send_van(11)
   card.reorder(12)
-  expect card.awaited.map(order => (order.source, order.due)) == [(Source.van, 13)]
+  expect card.awaited.map(shipment => (shipment.source, shipment.due)) == [(Source.van, 13)]
 }
 
 test "a count is logged even when the record was right" {

@@ -158,9 +158,9 @@ pub fn needs_transfer(card: Card, now: Int) -> Bool {
   // A bin that's known to be empty isn't left with nothing coming, and no van races a delivery.
   claim if card.recorded <= 0 and card.awaited.is_empty() { result }
   claim if result {
-    every order in card.awaited { order.due > now + van_hours }
+    every shipment in card.awaited { shipment.due > now + van_hours }
   }
 
   is_nearly_out = card.recorded * 2 * calendar.days_a_week < card.fitting.weekly_units
-  is_nearly_out and card.awaited.all(order => order.due >= now + calendar.hours_a_day)
+  is_nearly_out and card.awaited.all(shipment => shipment.due >= now + calendar.hours_a_day)
 }

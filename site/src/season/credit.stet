@@ -3,12 +3,12 @@
 import ../calendar
 import ../catalogue { Fitting }
 import ../floor/peek
-import ../office/card { Card, Count, Order }
+import ../office/card { Card, Count, Shipment, supplier_hours }
 import ./call { Call }
 import ./season { Decision, Season }
 
 // Her own orders of this fitting that had been booked in by this hour.
-spec fn own_orders(season: Season, fitting: Fitting, hour: Int) -> [Order] {
+spec fn own_orders(season: Season, fitting: Fitting, hour: Int) -> [Shipment] {
   season.branch.bin(fitting).card.received
     .filter(it => it.is_errand and it.source == :supplier and it.due <= hour)
 }
@@ -41,32 +41,29 @@ pub fn decision_behind(season: Season, call: Call) -> Decision? {
   remedies = missing.filter_map(fitting => remedy(season.branch.bin(fitting).card, call.hour))
   if not remedies.is_empty() { return remedies.max_by(it => it.hour) }
   missing
-    .filter_map(fitting => latest_order(season.branch.bin(fitting).card, call.hour))
+    .filter_map(fitting => latest_own_order(season.branch.bin(fitting).card, call.hour))
     .max_by(it => it.hour)
 }
 
-fn latest_order(card: Card, hour: Int) -> Decision? {
+fn latest_own_order(card: Card, hour: Int) -> Decision? {
   order = try card.received
     .filter(it => it.source == :supplier and it.is_errand and it.due <= hour)
     .max_by(it => it.placed)
   Decision { hour: order.placed, errand: :order, fitting: card.fitting }
 }
 
-// A transfer has the credit until the next morning's order could have come. After that it goes to
-// the count that wrote off most, since that's what got the fitting reordered.
+// A transfer has the credit for a day, by when the office has reordered, and then for as long as
+// the supplier takes. After that it goes to the count that wrote off most, since that's what got
+// the fitting reordered.
 fn remedy(card: Card, hour: Int) -> Decision? {
   transfer = latest_transfer(card, hour) else return largest_write_off(card, hour)
-  supplier_hours = (card.fitting.lead_days + 1) * calendar.hours_a_day
-  if hour < transfer.hour + supplier_hours {
-    transfer
-  } else {
-    largest_write_off(card, hour) else transfer
-  }
+  credit_ends = transfer.hour + calendar.hours_a_day + supplier_hours(card.fitting)
+  if hour < credit_ends { transfer } else { largest_write_off(card, hour) else transfer }
 }
 
 fn latest_transfer(card: Card, hour: Int) -> Decision? {
-  order = try card.received.last_where(it => it.source == :van and it.due <= hour)
-  Decision { hour: order.placed, errand: :transfer, fitting: card.fitting }
+  van = try card.received.last_where(it => it.source == :van and it.due <= hour)
+  Decision { hour: van.placed, errand: :transfer, fitting: card.fitting }
 }
 
 // A count moves no stock, so it only helps once an order that was placed after it has come.
@@ -80,7 +77,7 @@ fn largest_write_off(card: Card, hour: Int) -> Decision? {
 
 // Within an hour only a count changes the record, so an order that followed a write-off is one that
 // noted what it found.
-fn came_before(write_off: Count, order: Order) -> Bool {
+fn came_before(write_off: Count, order: Shipment) -> Bool {
   write_off.hour < order.placed
     or (write_off.hour == order.placed and order.recorded == write_off.found())
 }

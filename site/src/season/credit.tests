@@ -93,6 +93,6 @@ test "her order has the credit from when it's booked in, and the morning's order
     none
   }
 
-  expect latest_order(card, 23) is none and not card.received.is_empty()
-  expect [24, 59].all(hour => latest_order(card, hour) == order)
+  expect latest_own_order(card, 23) is none and not card.received.is_empty()
+  expect [24, 59].all(hour => latest_own_order(card, hour) == order)
 }

@@ -106,7 +106,7 @@ test "an early save replays to the same stock, sales and score, and gains its le
     extra_takings: 638_030,
     counts: 14,
     transfers: 7,
-    orders: 0,
+    own_orders: 0,
   }
 
   expect season.leads.count(it => it.solved_by?.hour == handover) == 8

@@ -15,7 +15,7 @@ pub data Score {
   extra_takings: Int,
   counts: Int,
   transfers: Int,
-  orders: Int,
+  own_orders: Int,
 }
 
 fn number_of(calls: [Call], verdict: Verdict) -> Int {
@@ -48,7 +48,7 @@ pub fn Score.new(season: Season, since: Size) -> Score {
     extra_takings: calls.sum(call => call.here.pence - call.twin.pence),
     counts: season.decisions.count(it => it.errand == :count),
     transfers: season.decisions.count(it => it.errand == :transfer),
-    orders: season.decisions.count(it => it.errand == :order),
+    own_orders: season.decisions.count(it => it.errand == :order),
   }
 }
 
@@ -56,7 +56,9 @@ pub fn Score.extras_pence(self) -> Int { @extra_takings - @saved_pence + @knock_
 pub fn Score.margin(self) -> Int { @extra_takings * margin_percent / 100 }
 
 pub fn Score.spent(self) -> Int {
-  @counts * Errand.count.pence + @transfers * Errand.transfer.pence + @orders * Errand.order.pence
+  @counts * Errand.count.pence
+    + @transfers * Errand.transfer.pence
+    + @own_orders * Errand.order.pence
 }
 
 pub fn Score.profit(self) -> Int { @margin() - @spent() }

@@ -12,6 +12,8 @@ import ../office/lead { Correction, Lead }
 import ../office/watch { Reading }
 import ./call { Call }
 
+// What the manager can pay for. Saves spell these names, so `order` keeps its own. It's her "Order
+// now", which is called her own order everywhere else, to tell it from the office's morning orders.
 pub table Errand | most_a_day: Int | pence: Int {
   count          | 4               | 400
   transfer       | 2               | 1500
@@ -44,7 +46,7 @@ pub type Season {
   // These are chosen each morning, and stand for the day.
   pub readonly suggestions: List<Reading>,
 }
-  // The counts, vans and rung-in orders on the cards are exactly those that have been charged for.
+  // The counts, vans and own orders on the cards are exactly those that have been charged for.
   claim every errand: Errand {
     every fitting: Fitting {
       errands_run(@branch, errand, fitting)
@@ -77,7 +79,7 @@ spec fn errands_run(room: Stockroom, errand: Errand, fitting: Fitting) -> Int {
   match errand {
     :count => card.counts_made()
     :transfer => card.vans_sent()
-    :order => card.orders_rung_in()
+    :order => card.own_orders_placed()
   }
 }
 
@@ -261,7 +263,7 @@ pub fn Season.refusal(self, errand: Errand, fitting: Fitting) -> Refusal? {
   )
   spec is_repeat = match errand {
     :count => any decision in today { decision.fitting == fitting }
-    :transfer => any order in card.awaited { order.source == :van }
+    :transfer => any shipment in card.awaited { shipment.source == :van }
     :order => card.shortage(card.awaited) <= 0
   }
 
@@ -272,7 +274,7 @@ pub fn Season.refusal(self, errand: Errand, fitting: Fitting) -> Refusal? {
   match errand {
     :count => @count_refusal(fitting)
     :transfer => @transfer_refusal(fitting)
-    :order => @order_refusal(fitting)
+    :order => @own_order_refusal(fitting)
   }
 }
 
@@ -289,7 +291,7 @@ fn Season.transfer_refusal(self, fitting: Fitting) -> Refusal? {
   none
 }
 
-fn Season.order_refusal(self, fitting: Fitting) -> Refusal? {
+fn Season.own_order_refusal(self, fitting: Fitting) -> Refusal? {
   card = @branch.bin(fitting).card
   if card.recorded >= reorder_point(fitting) { return :enough_on_record }
   if not @lasts_until(@now() + supplier_hours(fitting)) { return :too_late }
@@ -352,7 +354,7 @@ pub fn Season.run_errand(edit self, errand: Errand, fitting: Fitting) {
       for edit earlier in @leads { earlier.hear_count(count) }
     }
     :transfer => @branch.send_van(hour, fitting)
-    :order => @branch.order_now(hour, fitting)
+    :order => @branch.place_own_order(hour, fitting)
   }
 
   @decisions.push(Decision { hour, errand, fitting })

@@ -120,12 +120,13 @@ test "whatever the manager does, the supplier is only asked to cover a new short
 
   for bin in season.branch.bins {
     (point, carton) = (reorder_point(bin.card.fitting), bin.card.fitting.carton)
-    orders = bin.card.received + bin.card.awaited
+    shipments = bin.card.received + bin.card.awaited
 
     // Her own orders may follow others in the same hour, so the next test checks each as it's
     // placed.
-    for order in orders.filter(it => not it.is_errand) {
-      coming = orders.filter(it => it.placed < order.placed < it.due).sum(it => it.cartons * carton)
+    for order in shipments.filter(it => not it.is_errand) {
+      coming =
+        shipments.filter(it => it.placed < order.placed < it.due).sum(it => it.cartons * carton)
       expect order.on_order == coming
       expect point <= order.recorded + coming + order.cartons * carton < point + carton
     }

@@ -4,7 +4,7 @@ import ../calendar
 import ../floor/peek
 import ../floor/visit { Need }
 import ../catalogue { Fitting }
-import ../office/card { Card, Order, reorder_point }
+import ../office/card { Card, Shipment, reorder_point }
 import ../season/call { Call }
 import ../season/credit
 import ../season/season { Season }
@@ -100,22 +100,23 @@ pub fn counts(season: Season) -> List<CountRow> {
   }))
 }
 
+// The order book has the vans too.
 pub fn orders(season: Season) -> List<OrderRow> {
   season.branch.bins.flat_map(bin => {
-    received = bin.card.received.map(order => order_row(bin.card, order, "Booked in"))
-    received + bin.card.awaited.map(order => order_row(bin.card, order, "Due"))
+    received = bin.card.received.map(it => order_row(bin.card, it, "Booked in"))
+    received + bin.card.awaited.map(it => order_row(bin.card, it, "Due"))
   })
 }
 
-fn order_row(card: Card, order: Order, status: Str) -> OrderRow {
+fn order_row(card: Card, shipment: Shipment, status: Str) -> OrderRow {
   OrderRow {
-    hour: order.placed,
+    hour: shipment.placed,
     fitting: card.fitting.label,
-    source: order.source.label,
-    recorded: order.recorded,
-    on_order: order.on_order,
+    source: shipment.source.label,
+    recorded: shipment.recorded,
+    on_order: shipment.on_order,
     reorder_point: reorder_point(card.fitting),
-    quantity: "{order.cartons.with_noun("carton", "cartons")} of {card.fitting.carton}",
-    status: "{status} {calendar.date_and_time(order.due)}",
+    quantity: "{shipment.cartons.with_noun("carton", "cartons")} of {card.fitting.carton}",
+    status: "{status} {calendar.date_and_time(shipment.due)}",
   }
 }

@@ -7,9 +7,10 @@ import ./session
 import ./words
 
 live goods_in = session.season.branch.bins.flat_map(bin => {
-  today =
-    bin.card.received.filter(order => calendar.day_of(order.due) == calendar.day_of(session.now))
-  today.map(order => "{order.cartons * bin.card.fitting.carton} × {bin.card.fitting.label}")
+  today = bin.card.received.filter(
+    shipment => calendar.day_of(shipment.due) == calendar.day_of(session.now)
+  )
+  today.map(shipment => "{shipment.cartons * bin.card.fitting.carton} × {bin.card.fitting.label}")
 })
 
 pub view Counter() {

@@ -18,7 +18,7 @@ const skin_tones: List<Literal> = ["#f1c9a5", "#8d5a3b", "#d9a273", "#5f3d2a", "
 fn is_in_yard(source: Source) -> Bool {
   session.season.branch.bins.any(
     bin => bin.card.received.any(
-      order => order.source == source and session.now < order.due + unloading_hours
+      shipment => shipment.source == source and session.now < shipment.due + unloading_hours
     )
   )
 }

@@ -28,7 +28,7 @@ fn is_flagged(card: Card, leads: [Lead], now: Int) -> Bool {
 }
 
 fn is_offered(card: Card, now: Int) -> Bool {
-  if card.awaited.any(order => order.source == :van) { return true }
+  if card.awaited.any(it => it.source == :van) { return true }
   card.recorded * 10 < card.fitting.weekly_units and not card.awaited.any(it => it.due - now < 12)
 }
 

@@ -84,7 +84,7 @@ pub fn coming(card: Card, now: Int) -> Text {
 
 pub fn errands(score: Score) -> Text {
   "{score.counts.with_noun("count", "counts")}, {score.transfers.with_noun("transfer", "transfers")}"
-    + if score.orders > 0 { ", {score.orders.with_noun("order", "orders")}" } else { "" }
+    + if score.own_orders > 0 { ", {score.own_orders.with_noun("order", "orders")}" } else { "" }
 }
 
 pub fn cancelled(decision: Decision) -> Text {
