@@ -7,7 +7,7 @@ limits site
   only site/src/floor/, site/src/season/, site/src/ui/ may use site/src/floor/
   only site/src/season/, site/src/ui/, site/src/app may use site/src/season/, site/src/ui/
   // No file may both give advice and read a shelf, so never put one on both of these lines.
-  only site/src/season/routine, site/src/ui/lead_rows, site/src/ui/rounds, site/src/ui/session, site/src/ui/verdict, site/src/ui/wall may use site/src/season/advice.stet
+  only site/src/season/routine, site/src/ui/clock, site/src/ui/lead_rows, site/src/ui/rounds, site/src/ui/verdict, site/src/ui/wall may use site/src/season/advice.stet
   only site/src/season/credit, site/src/ui/bin_sheet, site/src/ui/book_rows, site/src/ui/counter, site/src/ui/pile, site/src/ui/report, site/src/ui/stock_chart may use site/src/floor/peek.stet
   // Nor can a file get round those, by asking the watch itself or by asking a file that peeks.
   only site/src/floor/stockroom, site/src/season/advice, site/src/ui/guide, site/src/ui/words may use site/src/office/watch.stet

@@ -7,6 +7,7 @@ import ./ui/books { Books }
 import ./ui/counter { Counter }
 import ./ui/guide { Guide }
 import ./ui/keys
+import ./ui/overlay
 import ./ui/report { Report }
 import ./ui/rounds { Rounds }
 import ./ui/sales_chart { SalesChart }
@@ -40,7 +41,7 @@ view Page() {
       <SalesChart/>
       <Books/>
     </main>
-    match session.overlay {
+    match overlay.shown {
       some(:bin(fitting)) => <BinSheet fitting={fitting}/>
       some(:guide) => <Guide/>
       none => {}

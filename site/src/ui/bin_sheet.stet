@@ -6,9 +6,11 @@ import widgets/dialog
 import ../catalogue { Fitting }
 import ../floor/bin { Bin }
 import ../floor/peek
+import ./controls
 import ./errands { ErrandButton, Finding }
 import ./fitting_picture { FittingPicture }
 import ./log_table { LogTable, when_column }
+import ./overlay
 import ./peek_switch { PeekSwitch }
 import ./session
 import ./stock_chart { StockChart }
@@ -31,7 +33,7 @@ pub view BinSheet(fitting: Fitting) {
     side={:right}
     class="bin-sheet"
     aria-label={fitting.label}
-    on.close={session.close_overlay()}
+    on.close={overlay.close()}
   >
     <div class="stack">
       <header>
@@ -42,7 +44,7 @@ pub view BinSheet(fitting: Fitting) {
             "Bin {fitting.bin_code()} · {words.money(fitting.pence)} each · cartons of {fitting.carton} · {fitting.lead_days} days to deliver"
           </p>
         </div>
-        <button class="ghost icon" aria-label="Close" on.click={session.close_overlay()}>
+        <button class="ghost icon" aria-label="Close" on.click={overlay.close()}>
           <Icon name={icons.x}/>
         </button>
       </header>
@@ -56,7 +58,7 @@ pub view BinSheet(fitting: Fitting) {
       </div>
       <Finding fitting={fitting}/>
       <PeekSwitch/>
-      if session.shows_shelves { <Slips bin={@bin}/> }
+      if controls.shows_shelves { <Slips bin={@bin}/> }
       <Ledger bin={@bin}/>
     </div>
   </dialog.Sheet>
@@ -68,7 +70,7 @@ view Figures(bin: Bin) {
     <div>
       <dt>"Real shelf"</dt>
       <dd class="real">
-        if session.shows_shelves { "{peek.shelf(bin)}" } else { "?" }
+        if controls.shows_shelves { "{peek.shelf(bin)}" } else { "?" }
       </dd>
     </div>
     <div><dt>"On order"</dt><dd>"{bin.card.on_order()}"</dd></div>

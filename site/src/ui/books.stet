@@ -1,6 +1,7 @@
 import extra/data_table { column }
 import widgets/tabs
 import ./book_rows
+import ./controls
 import ./lead_rows
 import ./log_table { LogTable, when_column }
 import ./session
@@ -87,7 +88,7 @@ pub view Books() {
           empty={@book.empty}
         />
         :lost => <LogTable
-          rows={book_rows.lost(session.season, session.shows_shelves)}
+          rows={book_rows.lost(session.season, controls.shows_shelves)}
           columns={lost_columns}
           label={@book.label}
           empty={@book.empty}

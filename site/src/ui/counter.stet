@@ -2,6 +2,7 @@
 import ../calendar
 import ../floor/peek
 import ../season/call { Call }
+import ./controls
 import ./counter_scene { CounterScene }
 import ./session
 import ./words
@@ -38,7 +39,7 @@ view Ticket(call: Call) {
         <li class.essential={need.is_essential}>
           "{need.quantity} × {fitting.label}"
           if peek.missing(call.here).has(fitting) {
-            if session.shows_shelves { <span class="danger">" short"</span> }
+            if controls.shows_shelves { <span class="danger">" short"</span> }
           } else if call.here.is_sold {
             <span>" {words.money(need.quantity * fitting.pence)}"</span>
           }

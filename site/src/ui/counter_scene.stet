@@ -2,6 +2,7 @@
 import ../calendar
 import ../office/card { Source }
 import ../season/call { Call }
+import ./clock
 import ./session
 import ./words
 
@@ -27,7 +28,7 @@ pub view CounterScene() {
   <svg
     viewBox="0 0 600 160"
     preserveAspectRatio="xMinYMax slice"
-    style.--stride="{session.pace.hour.ms() * 3 / 4}ms"
+    style.--stride="{clock.pace.hour.ms() * 3 / 4}ms"
     role="img"
     aria-label="Plumbers queue at the trade counter"
   >

@@ -5,11 +5,11 @@ import ../office/watch
 import ../season/score { margin_percent }
 import ../season/season { Errand }
 import ./keys
-import ./session
+import ./overlay
 import ./words
 
 pub view Guide() {
-  <dialog.Dialog class="guide" aria-label="How the branch works" on.close={session.close_overlay()}>
+  <dialog.Dialog class="guide" aria-label="How the branch works" on.close={overlay.close()}>
     <div class="stack">
       <h2 tabindex="-1" autofocus>"How the branch works"</h2>
       <p>
@@ -45,7 +45,7 @@ pub view Guide() {
         "It meets the same plumbers and the same mistakes, and never counts. Your profit is {margin_percent}% of what you take beyond it, less what you spend."
       </p>
       <shortcuts.Sheet commands={keys.commands} class="wide-only"/>
-      <button class="primary" on.click={session.close_overlay()}>"Back to the counter"</button>
+      <button class="primary" on.click={overlay.close()}>"Back to the counter"</button>
     </div>
   </dialog.Dialog>
 }

@@ -1,5 +1,7 @@
 import widgets/shortcuts { Command }
-import ./session
+import ./clock
+import ./controls
+import ./overlay
 
 pub type Shortcut = play | skip | peek | help
 
@@ -12,9 +14,9 @@ pub const commands: List<Command<Shortcut>> = [
 
 pub fn run_shortcut(shortcut: Shortcut) {
   match shortcut {
-    :play => session.play_or_pause()
-    :skip => session.skip_to_morning()
-    :peek => session.show_shelves(not session.shows_shelves)
-    :help => session.open(:guide)
+    :play => clock.play_or_pause()
+    :skip => clock.skip_to_morning()
+    :peek => controls.show_shelves(not controls.shows_shelves)
+    :help => overlay.open(:guide)
   }
 }

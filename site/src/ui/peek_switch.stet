@@ -1,12 +1,12 @@
-import ./session
+import ./controls
 
 pub view PeekSwitch() {
   <label class="peek">
     <input
       type="checkbox"
       role="switch"
-      checked={session.shows_shelves}
-      on.change={session.show_shelves(checked)}
+      checked={controls.shows_shelves}
+      on.change={controls.show_shelves(checked)}
     />
     "Peek at the real shelves"
   </label>

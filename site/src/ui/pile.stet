@@ -4,8 +4,8 @@ import ../catalogue { Fitting }
 import ../floor/bin { Bin }
 import ../floor/peek
 import ../office/card { reorder_point }
+import ./controls
 import ./fitting_picture { FittingPicture }
-import ./session
 
 const fullest_pile = 5
 
@@ -19,7 +19,7 @@ expect [-3, 0, 1, 26, 900].map(units => pile_size(:flux, units)) == [0, 0, 1, 5,
 // With the real shelves shown, phantom stock fades out.
 pub view Pile(bin: Bin) {
   live fitting = bin.card.fitting
-  live solid = if session.shows_shelves { peek.shelf(bin) } else { bin.card.recorded }
+  live solid = if controls.shows_shelves { peek.shelf(bin) } else { bin.card.recorded }
 
   <span class="pile">
     for place in 0..pile_size(@fitting, max(bin.card.recorded, @solid)) {

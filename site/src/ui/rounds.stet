@@ -4,9 +4,10 @@ import ../catalogue { Fitting }
 import ../office/card { van_hours }
 import ../office/watch { Reading }
 import ../season/advice
+import ./controls { OnAlert }
 import ./errands { ErrandButton, Finding }
 import ./fitting_picture { FittingPicture }
-import ./session { OnFlag }
+import ./session
 import ./words
 
 live other_suspects = advice.unlisted_suspects(session.season)
@@ -63,10 +64,10 @@ pub view Rounds() {
       "On a flagged morning"
       <select
         aria-describedby="on-lead"
-        value={session.on_flag}
-        on.change={session.set_on_flag(value)}
+        value={controls.on_alert}
+        on.change={session.choose_on_alert(value)}
       >
-        for choice in OnFlag.all { <option value={choice.name}>{choice.label}</option> }
+        for choice in OnAlert.all { <option value={choice.name}>{choice.label}</option> }
       </select>
     </label>
     <p id="on-lead" class="note">"This also applies when a lead opens."</p>

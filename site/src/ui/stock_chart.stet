@@ -3,6 +3,7 @@ import ../calendar { hours_a_week }
 import ../floor/bin { Bin, Level }
 import ../floor/peek
 import ../office/card { reorder_point }
+import ./controls
 import ./session
 import ./verdict { Silence }
 
@@ -20,7 +21,7 @@ pub view StockChart(bin: Bin) {
   live recorded = bin.recorded_history()
 
   // Without a peek this is empty, so that not even the scale gives the shelf away.
-  live real = if session.shows_shelves { peek.real_history(bin) } else { List<Level>() }
+  live real = if controls.shows_shelves { peek.real_history(bin) } else { List<Level>() }
   live point = reorder_point(bin.card.fitting)
   live levels = (@recorded + @real).map(level => level.units)
   live top = max(@levels.max() else 0, @point)
@@ -53,7 +54,7 @@ pub view StockChart(bin: Bin) {
   </figure>
   <ul class="legend">
     <li><i class="record"></i>"Record"</li>
-    if session.shows_shelves { <li><i class="shelf"></i>"Real shelf"</li> }
+    if controls.shows_shelves { <li><i class="shelf"></i>"Real shelf"</li> }
     <li><i class="reorder"></i>"Reorder below {@point}"</li>
     <li><i class="silence"></i>"Silence"</li>
     <li><i class="count"></i>"Count"</li>

@@ -1,6 +1,9 @@
 import icons { Icon }
 import ../calendar
-import ./session { Pace }
+import ./clock { Pace }
+import ./controls
+import ./overlay
+import ./session
 
 pub view TopBar() {
   <header class="dark">
@@ -32,9 +35,9 @@ view Controls() {
     <button
       class="primary play"
       disabled={session.season.is_over()}
-      on.click={session.play_or_pause()}
+      on.click={clock.play_or_pause()}
     >
-      if session.is_playing {
+      if controls.is_playing {
         <Icon name={icons.pause}/>"Pause"
       } else {
         <Icon name={icons.play}/>"Play"
@@ -42,7 +45,7 @@ view Controls() {
     </button>
     <div class="segmented" role="group" aria-label="Speed">
       for pace in Pace.all {
-        <button aria-pressed={pace == session.pace} on.click={session.set_pace(pace)}>
+        <button aria-pressed={pace == clock.pace} on.click={clock.set_pace(pace)}>
           {pace.label}
         </button>
       }
@@ -50,7 +53,7 @@ view Controls() {
     <button
       aria-label="Next morning"
       disabled={session.season.is_over()}
-      on.click={session.skip_to_morning()}
+      on.click={clock.skip_to_morning()}
     >
       <Icon name={icons.skip_forward}/><span class="wide-only">"Next morning"</span>
     </button>
@@ -66,7 +69,7 @@ view Controls() {
       class="ghost icon"
       aria-label="How it works"
       data-tip="How it works"
-      on.click={session.open(:guide)}
+      on.click={overlay.open(:guide)}
     >
       <Icon name={icons.info}/>
     </button>

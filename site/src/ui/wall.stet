@@ -3,6 +3,8 @@ import icons { Icon }
 import ../catalogue { Aisle, Fitting }
 import ../office/watch { Concern }
 import ../season/advice
+import ./controls
+import ./overlay
 import ./peek_switch { PeekSwitch }
 import ./pile { Pile, RealCount }
 import ./session
@@ -21,7 +23,7 @@ pub view Wall() {
     <header>
       <h2>"Stockroom"</h2>
       <p>
-        if session.shows_shelves {
+        if controls.shows_shelves {
           "Faded stock exists only on paper. The watch can't see this."
         } else {
           "As the records have it. Open any bin to count it."
@@ -45,7 +47,7 @@ view BinFront(fitting: Fitting) {
 
   <button
     class="plain bin"
-    on.click={session.open(:bin(fitting))}
+    on.click={overlay.open(:bin(fitting))}
     class.flagged={@reading.concern.is_flagged}
     data-bin={fitting.name}
   >
@@ -67,7 +69,7 @@ view BinFront(fitting: Fitting) {
     <span class="front">
       <span class="name">{fitting.label}</span>
       <span class="code">{fitting.bin_code()}</span>
-      if session.shows_shelves { <RealCount bin={@bin}/> }
+      if controls.shows_shelves { <RealCount bin={@bin}/> }
       <b class="recorded">"{@bin.card.recorded}"</b>
     </span>
   </button>
