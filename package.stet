@@ -17,6 +17,10 @@ limits site
   // Whatever is added to the floor is closed to the page, so a new method can't leak a shelf.
   only site/src/floor/, site/src/season/season may use site/src/floor/ except site/src/floor/peek.stet, site/src/floor/stockroom.Stockroom.bin, site/src/floor/bin.Bin.recorded_history
   // A count or a sale would give a shelf away even on a copy, so few files may make one.
-  only site/src/season/diary, site/src/season/routine, site/src/ui/session may use site/src/season/season.Season.run_errand, site/src/season/season.Season.advance, site/src/season/season.Season.run_until, site/src/season/routine.Routine.do_rounds, site/src/season/routine.Routine.begin_hour, site/src/season/routine.Routine.play, site/src/season/diary.Diary.replay
+  only site/src/season/diary, site/src/season/routine, site/src/ui/session may use site/src/season/season.Season.run_errand, site/src/season/season.Season.advance, site/src/season/season.Season.run_until, site/src/season/routine.Routine.do_rounds, site/src/season/routine.Routine.begin_hour, site/src/season/routine.Routine.play
+  only site/src/ui/save may use site/src/season/diary.Diary.replay
+  // The season is only saved by the session that changes it, and only replaced by a save.
+  only site/src/ui/session may use site/src/ui/save.load, site/src/ui/save.write, site/src/ui/save.write_new_season
+  only site/src/ui/save may use site/src/ui/session.reload
 
 ui site/

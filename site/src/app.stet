@@ -11,6 +11,7 @@ import ./ui/overlay
 import ./ui/report { Report }
 import ./ui/rounds { Rounds }
 import ./ui/sales_chart { SalesChart }
+import ./ui/save
 import ./ui/scoreboard { Scoreboard }
 import ./ui/session
 import ./ui/top_bar { TopBar }
@@ -22,7 +23,7 @@ view Page() {
   <div on.keydown={if @listener.press(event, keys.commands) is some(id) { keys.run_shortcut(id) }}>
     <TopBar/>
     <main>
-      if session.has_unread_save {
+      if save.is_unreadable {
         <p id="unread-save" class="alert warning" role="alert">
           "The saved season can't be read, and may be from another version of this page. If you play on, the one below takes its place."
         </p>

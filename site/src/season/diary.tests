@@ -82,6 +82,17 @@ test "an errand that both diaries have isn't missing, wherever it comes, unless 
   expect diary.missing_from(diary).is_empty()
 }
 
+test "a window keeps its diary, catches up, or changes season, as it does for an erased save" {
+  count = Decision { hour: 125, errand: :count, fitting: :flux }
+  ours = Diary { seed: 1, now: 130, decisions: [count], restarts: 1 }
+  expect ours.settle_with(Diary { ..ours, now: 129 }) == :keep_ours
+  expect ours.settle_with(Diary { ..ours, now: 131, restarts: 0 }) == :keep_ours
+  expect ours.settle_with(Diary { ..ours, now: 131 }) == :catch_up([])
+  expect ours.settle_with(Diary { ..ours, now: 131, decisions: [] }) == :catch_up([count])
+  expect ours.settle_with(Diary { seed: 1, restarts: 2 }) == :change_season
+  expect ours.settle_with(none) == :change_season
+}
+
 // The page wrote this, and gave the figures below, before it had leads.
 const early_save: [u8] = embed "early_save.json"
 

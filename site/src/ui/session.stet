@@ -1,72 +1,18 @@
 // The season that's being played, and all that can change it.
-import json
-import storage
 import widgets/dialog
 import widgets/toasts
 import ../calendar
 import ../catalogue { Fitting }
-import ../season/diary { Diary }
 import ../season/routine { Routine }
 import ../season/score { Score }
 import ../season/season { Errand, Season }
 import ./controls { OnAlert }
+import ./save
 import ./words
 
-// Its first morning has two empty bins and a false alarm, which makes a good introduction.
-const first_seed = 4
-
-live diary = storage.slot(
-  "stock-watch",
-  Diary { seed: first_seed },
-  from_text: read_diary,
-  on.outside_change: follow_other_tab(),
-)
-
-pub var season = restored(@diary.value)
-var restarts = @diary.value.restarts
-
-pub live has_unread_save = @diary.is_unreadable
+pub var season = save.load()
 pub live now = @season.now()
 pub live score = Score(@season, calendar.handover)
-
-// A tab that opens on an unreadable save counts its seasons afresh, and mustn't seem to be behind.
-task forget_restarts {
-  run while @diary.is_unreadable
-
-  @restarts = 0
-}
-
-// A diary that can't be replayed counts as unreadable, so the slot keeps a copy of it.
-fn read_diary(text: Str) -> Diary? {
-  saved = try json.try_decode<Diary>(text)
-  if saved.replay() is none { none } else { saved }
-}
-
-fn restored(saved: Diary) -> Season { saved.replay() else panic("the slot's diary was checked") }
-fn save() { @diary.set(Diary(@season, restarts: @restarts)) }
-
-// The browser has no lock on a save, so the other tab may not have seen this one's latest.
-fn follow_other_tab() {
-  controls.pause()
-  if @diary.is_unreadable { return }
-  (ours, theirs) = (Diary(@season, restarts: @restarts), @diary.value)
-  is_erased = @diary.found is none
-  if ours.is_ahead_of(theirs) and not is_erased {
-    save()
-    return
-  }
-
-  if is_erased or not ours.is_same_season(theirs) {
-    controls.reset()
-  } else {
-    for lost in ours.missing_from(theirs) {
-      toasts.show(words.cancelled(lost), kind: :warning, duration: 0s)
-    }
-  }
-
-  @season = restored(theirs)
-  @restarts = theirs.restarts
-}
 
 // Lets time pass until this hour, or the season's end, with the deputy at work if he's switched on.
 pub fn play_until(hour: Int) {
@@ -80,14 +26,14 @@ pub fn play_until(hour: Int) {
     }
   }
 
-  save()
+  save.write()
 }
 
 // The deputy starts at once, on the suspects and what's left of today's list.
 pub fn choose_on_alert(chosen: OnAlert) {
   controls.set_on_alert(chosen)
   if chosen == :delegate { Routine.deputy.do_rounds(edit @season) }
-  save()
+  save.write()
 }
 
 pub fn run_errand(errand: Errand, fitting: Fitting) {
@@ -99,14 +45,13 @@ pub fn run_errand(errand: Errand, fitting: Fitting) {
     toasts.show(words.refusal(reason), kind: :warning)
   }
 
-  save()
+  save.write()
 }
 
 pub fn start_season(seed: Int) {
   @season = Season.at_handover(seed)
-  @restarts += 1
   controls.reset()
-  save()
+  save.write_new_season()
 }
 
 pub action start_new_season() {
@@ -122,3 +67,6 @@ pub action start_new_season() {
     )
   if is_wanted { start_season(Random.below(1_000_000)) }
 }
+
+// Takes the saved season in place of this one, when another window's save stands.
+pub fn reload() { @season = save.load() }
