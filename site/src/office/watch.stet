@@ -13,13 +13,13 @@ pub const most_suggestions = 3
 pub const quiet_from = 250
 pub const suspicious_from = 400
 
-// The most pressing comes first.
-pub table Concern | is_flagged: Bool | label: Str {
-  suspected       | true             | "Suspected"
-  silent          | true             | "Suspiciously silent"
-  below_zero      | true             | "Record below zero"
-  quiet           | false            | "Going quiet"
-  routine         | false            | "No concern"
+// The most pressing comes first. Each has its words for a bin's sheet, the day's list and the wall.
+pub table Concern | is_flagged: Bool | on_sheet: Str         | on_list: Str          | on_wall: Str? {
+  suspected       | true             | "Suspected"           | "Suspected"           | "Suspected"
+  silent          | true             | "Suspiciously silent" | "Suspiciously silent" | "Silent"
+  below_zero      | true             | "Record below zero"   | "Record below zero"   | "Below zero"
+  quiet           | false            | "Going quiet"         | "Going quiet"         | "Quiet"
+  routine         | false            | "No concern"          | "Routine"             | none
 }
 
 pub data Reading {

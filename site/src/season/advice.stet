@@ -56,38 +56,71 @@ pub fn unlisted_suspects(season: Season) -> List<Reading> {
 }
 
 // Whether a bin on the list was a suspect this morning or since, and isn't now.
-pub fn is_let_off(season: Season, listed: Reading) -> Bool {
-  today = calendar.day_of(season.now())
+fn is_let_off(season: Season, listed: Reading) -> Bool {
   was_suspected = listed.concern == :suspected
-    or season.leads.any(it => calendar.day_of(it.hour) == today and it.wanted(listed.fitting))
+    or season.leads.any(it => season.is_today(it.hour) and it.wanted(listed.fitting))
   was_suspected and reading(season, listed.fitting).concern != :suspected
 }
 
-// The reading that a listed bin's row gives, or none if it has no reason left to give.
-pub fn grounds(season: Season, listed: Reading) -> Reading? {
+// What a listed bin's row says of why it's there.
+pub type Grounds =
+  | reason(Reading)
+  // It's no longer suspected, though it may still be silent or below zero.
+  | let_off(still_flagged: Reading?)
+  // A count has dealt with the morning's reason, and there's no new one.
+  | counted
+
+spec fn Grounds.reason_given(self) -> Reading? {
+  match self {
+    :reason(given) => given
+    :let_off(still_flagged) => still_flagged
+    :counted => none
+  }
+}
+
+// The list stands all day, but a bin's row follows its count, its sales and any suspicion.
+pub data Row { grounds: Grounds, is_counted: Bool, has_sold_today: Bool }
+
+pub fn row(season: Season, listed: Reading) -> Row {
   spec latest = reading(season, listed.fitting)
-  spec is_counted = any decision in season.decisions {
+  spec given = result.grounds.reason_given()
+  spec has_count = any decision in season.decisions {
     decision.errand == :count
       and decision.fitting == listed.fitting
       and calendar.day_of(decision.hour) == calendar.day_of(season.now())
   }
 
   // Once a bin is counted, its row warns just when the wall does, and never of what's out of date.
-  claim if is_counted {
-    if latest.concern.is_flagged { result == latest } else { result is none }
+  claim if has_count {
+    if latest.concern.is_flagged { given == latest } else { given is none }
   }
 
   // Nothing but a count, or the end of a suspicion, takes a row's reason away.
-  claim if not is_counted and not is_let_off(season, listed) {
-    result == if is_suspect(season, listed.fitting) { latest } else { listed }
+  claim if not has_count and not is_let_off(season, listed) {
+    given == if is_suspect(season, listed.fitting) { latest } else { listed }
   }
 
+  is_counted = season.done_today(:count).has(listed.fitting)
+  ledger = season.branch.bin(listed.fitting).card.ledger
+  Row {
+    grounds: grounds(season, listed, is_counted),
+    is_counted,
+    has_sold_today: ledger.any(it => it.movement == :sale and season.is_today(it.hour)),
+  }
+}
+
+fn grounds(season: Season, listed: Reading, is_counted: Bool) -> Grounds {
   current = reading(season, listed.fitting)
-  if is_let_off(season, listed) or season.done_today(:count).has(listed.fitting) {
-    return if current.concern.is_flagged { current } else { none }
+  is_flagged = current.concern.is_flagged
+  if is_let_off(season, listed) {
+    return :let_off(if is_flagged { current } else { none })
   }
 
-  if current.concern == :suspected { current } else { listed }
+  if is_counted {
+    return if is_flagged { :reason(current) } else { :counted }
+  }
+
+  :reason(if current.concern == :suspected { current } else { listed })
 }
 
 fn may_count(season: Season, suspect: Reading) -> Bool {
@@ -169,7 +202,7 @@ pub proof fn advice_ignores_the_shelves(one: Season, other: Season, fitting: Fit
   claim unlisted_suspects(one) == unlisted_suspects(other)
   claim every listed in one.suggestions { is_let_off(one, listed) == is_let_off(other, listed) }
   claim if one.decisions == other.decisions {
-    every listed in one.suggestions { grounds(one, listed) == grounds(other, listed) }
+    every listed in one.suggestions { row(one, listed) == row(other, listed) }
   }
 
   claim if one.decisions == other.decisions and one.is_over() == other.is_over() {

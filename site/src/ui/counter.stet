@@ -8,9 +8,7 @@ import ./session
 import ./words
 
 live goods_in = session.season.branch.bins.flat_map(bin => {
-  today = bin.card.received.filter(
-    shipment => calendar.day_of(shipment.due) == calendar.day_of(session.now)
-  )
+  today = bin.card.received.filter(it => session.season.is_today(it.due))
   today.map(shipment => "{shipment.cartons * bin.card.fitting.carton} × {bin.card.fitting.label}")
 })
 

@@ -1,6 +1,5 @@
 // The controls for a count, a transfer or an order, wherever one is offered.
 import icons { Icon }
-import ../calendar
 import ../catalogue { Fitting }
 import ../season/season { Errand }
 import ./session
@@ -46,7 +45,7 @@ pub view ErrandButton(errand: Errand, fitting: Fitting, is_brief: Bool = false) 
 pub view Finding(fitting: Fitting, is_named: Bool = false) {
   count = session.season.branch.bin(fitting).card.counts().last() else return
 
-  if calendar.day_of(count.hour) == calendar.day_of(session.now) {
+  if session.season.is_today(count.hour) {
     <p class="finding" class.bare={count.found() == 0} role="status">
       if is_named { "{fitting.label}: " }
       {words.finding(count)}

@@ -1,5 +1,4 @@
 // The manager's list for the day: the bins to count, and the ones worth a transfer or an order.
-import ../calendar
 import ../catalogue { Fitting }
 import ../office/card { van_hours }
 import ../office/watch { Reading }
@@ -75,18 +74,25 @@ pub view Rounds() {
 }
 
 view Suggestion(listed: Reading) {
-  live has_sold_today = session.season.branch.bin(listed.fitting).card.ledger.any(
-    entry => entry.movement == :sale and calendar.day_of(entry.hour) == calendar.day_of(session.now)
-  )
+  live row = advice.row(session.season, listed)
 
   <li>
     <FittingPicture fitting={listed.fitting} class="thumbnail"/>
     <div>
       <h3>{listed.fitting.label}</h3>
-      <Grounds listed={listed}>
-        if @has_sold_today { <b>" It has sold since this morning."</b> }
-      </Grounds>
-      if session.season.done_today(:count).has(listed.fitting) {
+      match @row.grounds {
+        :reason(reading) => <Reason reading={reading} has_sold={@row.has_sold_today}/>
+        :let_off(still_flagged) => {
+          <span class="badge">"No longer suspected"</span>
+          if still_flagged is some(reading) {
+            <Reason reading={reading} has_sold={@row.has_sold_today}/>
+          } else {
+            <Note text="No open lead points to it now." has_sold={@row.has_sold_today}/>
+          }
+        }
+        :counted => <span class="badge">"Counted"</span>
+      }
+      if @row.is_counted {
         <Finding fitting={listed.fitting}/>
       } else {
         <ErrandButton errand={:count} fitting={listed.fitting}/>
@@ -98,21 +104,16 @@ view Suggestion(listed: Reading) {
   </li>
 }
 
-// The list stands all day, but a row follows its bin's count and any suspicion.
-view Grounds(listed: Reading, children: view()) {
-  live is_let_off = advice.is_let_off(session.season, listed)
+view Reason(reading: Reading, has_sold: Bool) {
+  <span class="badge" class.warning={reading.concern.is_flagged}>{reading.concern.on_list}</span>
+  <Note text={words.reason(reading)} has_sold={has_sold}/>
+}
 
-  if @is_let_off { <span class="badge">"No longer suspected"</span> }
-  if advice.grounds(session.season, listed) is some(shown) {
-    <span class="badge" class.warning={shown.concern.is_flagged}>
-      if shown.concern == :routine { "Routine" } else { {shown.concern.label} }
-    </span>
-    <p class="note">{words.reason(shown)} children()</p>
-  } else if @is_let_off {
-    <p class="note">"No open lead points to it now." children()</p>
-  } else {
-    <span class="badge">"Counted"</span>
-  }
+view Note(text: Str, has_sold: Bool) {
+  <p class="note">
+    {text}
+    if has_sold { <b>" It has sold since this morning."</b> }
+  </p>
 }
 
 view Suspect(reading: Reading) {

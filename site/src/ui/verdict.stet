@@ -9,7 +9,9 @@ pub view Verdict(fitting: Fitting) {
   live reading = advice.reading(session.season, fitting)
 
   <p id="verdict">
-    <span class="badge" class.warning={@reading.concern.is_flagged}>{@reading.concern.label}</span>
+    <span class="badge" class.warning={@reading.concern.is_flagged}>
+      {@reading.concern.on_sheet}
+    </span>
     " {words.reason(@reading)} {words.coming(@card, session.now)}"
   </p>
 }

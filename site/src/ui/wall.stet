@@ -1,7 +1,6 @@
 // The wall of bins, as the records have it.
 import icons { Icon }
 import ../catalogue { Aisle, Fitting }
-import ../office/watch { Concern }
 import ../season/advice
 import ./controls
 import ./overlay
@@ -9,14 +8,6 @@ import ./peek_switch { PeekSwitch }
 import ./pile { Pile, RealCount }
 import ./session
 import ./words
-
-table tag(concern: Concern) -> Str? {
-  :suspected  => "Suspected"
-  :silent     => "Silent"
-  :below_zero => "Below zero"
-  :quiet      => "Quiet"
-  :routine    => none
-}
 
 pub view Wall() {
   <section class="wall dark" aria-label="Stockroom">
@@ -52,7 +43,7 @@ view BinFront(fitting: Fitting) {
     data-bin={fitting.name}
   >
     <span class="tags">
-      if tag(@reading.concern) is some(word) { <span class="tag concern">{word}</span> }
+      if @reading.concern.on_wall is some(word) { <span class="tag concern">{word}</span> }
       if @bin.card.on_order() > 0 {
         <span class="tag coming"><Icon name={icons.truck}/>"+{@bin.card.on_order()}"</span>
       }
