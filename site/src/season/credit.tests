@@ -31,7 +31,7 @@ test "a count has the credit for the order that it led to, even in the same hour
   season.run_until(placed)
   season.run_errand(:order, :flux)
   season.run_until(60)
-  saved = season.calls.filter(it => it.verdict() == :saved)
+  saved = season.calls.filter(it => it.fate() == :saved)
   count = Decision { hour: 0, errand: :count, fitting: :flux }
   expect saved[0].hour == placed + 24 and saved.all(it => decision_behind(season, it) == count)
   expect remedy(season.branch.bin(:flux).card, placed + 23) is none
@@ -61,14 +61,14 @@ test "a count has no credit for a sale that was made before its order came" {
   ]
   decisions = errands.map(((hour, errand, fitting)) => Decision { hour, errand, fitting })
   season = Diary { seed: 7, now: 480, decisions }.replay() else panic("it was dropped")
-  expect season.calls[426].verdict() == :saved
+  expect season.calls[426].fate() == :saved
   expect decision_behind(season, season.calls[426])?.hour != 408
 }
 
 test "whatever has the credit was really decided, and had brought stock in by the time of the sale" {
   set_time_limit(120s)
   season = each(Routine.rota, :deputy).play(each(0..10))
-  for call in season.calls.filter(it => it.verdict() == :saved) {
+  for call in season.calls.filter(it => it.fate() == :saved) {
     decision = decision_behind(season, call) else continue
     expect season.decisions.has(decision)
     brought = season.branch.bin(decision.fitting).card.received.filter(it => match decision.errand {

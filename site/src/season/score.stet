@@ -1,5 +1,5 @@
 // What the manager's watch has been worth, measured against the unwatched twin.
-import ./call { Call, Verdict }
+import ./call { Call, Fate }
 import ./season { Errand, Season }
 
 pub const margin_percent = 40
@@ -18,9 +18,7 @@ pub data Score {
   own_orders: Int,
 }
 
-fn number_of(calls: [Call], verdict: Verdict) -> Int {
-  calls.count(call => call.verdict() == verdict)
-}
+fn number_of(calls: [Call], fate: Fate) -> Int { calls.count(call => call.fate() == fate) }
 
 // Scores the plumbers who came from the hour `since` on.
 pub fn Score.new(season: Season, since: Size) -> Score {
@@ -40,9 +38,9 @@ pub fn Score.new(season: Season, since: Size) -> Score {
   calls = season.calls[since..]
   Score {
     saved: number_of(calls, :saved),
-    saved_pence: calls.filter(call => call.verdict() == :saved).sum(call => call.here.pence),
+    saved_pence: calls.filter(call => call.fate() == :saved).sum(call => call.here.pence),
     knock_on: number_of(calls, :knock_on),
-    knock_on_pence: calls.filter(call => call.verdict() == :knock_on).sum(call => call.twin.pence),
+    knock_on_pence: calls.filter(call => call.fate() == :knock_on).sum(call => call.twin.pence),
     walked: calls.count(call => not call.here.is_sold),
     twin_walked: calls.count(call => not call.twin.is_sold),
     extra_takings: calls.sum(call => call.here.pence - call.twin.pence),

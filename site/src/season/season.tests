@@ -7,7 +7,7 @@ import ./fixtures { Pause, left_alone, with_flux, with_lockshields, without_flux
 test "left alone, a secretly empty bin is never reordered, and every sale is lost" {
   var season = without_flux()
   season.run_until(1000)
-  expect season.calls.count(call => call.verdict() == :lost) == 60
+  expect season.calls.count(call => call.fate() == :lost) == 60
   expect season.branch.bin(:flux).card.ledger.size == 1
 }
 
@@ -15,7 +15,7 @@ test "a count brings an order next morning, and its carton of 15 saves 15 whole 
   var season = without_flux()
   season.run_errand(:count, :flux)
   season.run_until(60)
-  saved = season.calls.filter(call => call.verdict() == :saved)
+  saved = season.calls.filter(call => call.fate() == :saved)
   expect (saved.size, saved[0].hour, saved[0].here.pence) == (15, 36, 3090)
 }
 
@@ -37,7 +37,7 @@ test "a transfer comes in two hours, and the shortage that it covers isn't order
   season.run_errand(:count, :flux)
   season.run_errand(:transfer, :flux)
   season.run_until(14)
-  expect season.calls[11..].map(call => call.verdict()) == [:lost, :lost, :saved]
+  expect season.calls[11..].map(call => call.fate()) == [:lost, :lost, :saved]
   expect season.branch.bin(:flux).card.on_order() == 0
 }
 
@@ -187,7 +187,7 @@ test "a van that would come after the season's last plumber isn't charged for" {
   season.advance()
   expect season.run_errand(:transfer, :solder) fails _
   season.run_until(60)
-  expect season.calls[59].verdict() == :saved and season.decisions.size == 1
+  expect season.calls[59].fate() == :saved and season.decisions.size == 1
 }
 
 fn suspects_of(followed: Lead) -> List<Fitting> { followed.suspects.map(it => it.fitting) }

@@ -8,6 +8,7 @@ import ../office/card { Card, Shipment, reorder_point }
 import ../season/call { Call }
 import ../season/credit
 import ../season/season { Season }
+import ./words
 
 pub data SavedRow {
   hour: Int,
@@ -43,15 +44,15 @@ pub OrderRow is fields.Fields
 fn labels(fittings: [Fitting]) -> Text { fittings.map(it => it.label).join(", ") }
 
 fn listed(list: Map<Fitting, Need>) -> Text {
-  list.map((fitting, need) => "{need.quantity} × {fitting.label}").join(", ")
+  list.map((fitting, need) => words.units(need.quantity, fitting)).join(", ")
 }
 
 pub fn saved(season: Season) -> List<SavedRow> {
-  season.calls.filter(call => call.verdict() == :saved).map(call => {
+  season.calls.filter(call => call.fate() == :saved).map(call => {
     visit = season.visit(call.hour)
     SavedRow {
       hour: call.hour,
-      plumber: "{visit.plumber} · {visit.job}",
+      plumber: words.plumber_and_job(visit),
       list: listed(visit.list.filter((fitting, _) => not peek.missing(call.here).has(fitting))),
       lacking: peek.missing(call.twin).map(it => "{it.label}"),
       thanks: thanks(season, call),
@@ -70,7 +71,7 @@ pub fn lost(season: Season, shows_shelves: Bool) -> List<LostRow> {
     visit = season.visit(call.hour)
     LostRow {
       hour: call.hour,
-      plumber: "{visit.plumber} · {visit.job}",
+      plumber: words.plumber_and_job(visit),
       essentials: listed(visit.list.filter((_, need) => need.is_essential)),
       lacking: if shows_shelves { labels(peek.missing(call.here)) } else { "Didn't say" },
       pence: visit.list.map((fitting, need) => need.quantity * fitting.pence).sum(),
@@ -83,8 +84,8 @@ pub fn calls(season: Season) -> List<CallRow> {
     visit = season.visit(call.hour)
     CallRow {
       hour: call.hour,
-      plumber: "{visit.plumber} · {visit.job}",
-      outcome: call.verdict().label,
+      plumber: words.plumber_and_job(visit),
+      outcome: call.fate().label,
       pence: call.here.pence,
     }
   })

@@ -189,7 +189,7 @@ test "each choice of what the twin lacked is one fitting, and has every sale tha
 test "in any season, what the twin lacked is counted and shown as the plumbers' calls have it" {
   set_time_limit(120s)
   season = each(Routine.deputy, :rota).play(each(5, 6, 8))
-  saved = season.calls.filter(it => it.verdict() == :saved).reversed()
+  saved = season.calls.filter(it => it.fate() == :saved).reversed()
   lacked = Fitting.all.filter(fitting => saved.any(it => peek.missing(it.twin).has(fitting)))
   labels = Map.of(lacked, fitting => {
     (fitting, "{fitting.label} {saved.count(it => peek.missing(it.twin).has(fitting))}")

@@ -9,7 +9,7 @@ import ./words
 
 live goods_in = session.season.branch.bins.flat_map(bin => {
   today = bin.card.received.filter(it => session.season.is_today(it.due))
-  today.map(shipment => "{shipment.cartons * bin.card.fitting.carton} × {bin.card.fitting.label}")
+  today.map(it => words.units(it.cartons * bin.card.fitting.carton, bin.card.fitting))
 })
 
 pub view Counter() {
@@ -30,12 +30,12 @@ view Ticket(call: Call) {
   live visit = session.season.visit(call.hour)
 
   <div id="ticket">
-    <h2>"{@visit.plumber} · {@visit.job}"</h2>
+    <h2>{words.plumber_and_job(@visit)}</h2>
     <p class="note">"{calendar.date_and_time(call.hour)} · essentials in bold"</p>
     <ul>
       for fitting, need in @visit.list {
         <li class.essential={need.is_essential}>
-          "{need.quantity} × {fitting.label}"
+          {words.units(need.quantity, fitting)}
           if peek.missing(call.here).has(fitting) {
             if controls.shows_shelves { <span class="danger">" short"</span> }
           } else if call.here.is_sold {
@@ -44,8 +44,8 @@ view Ticket(call: Call) {
         </li>
       }
     </ul>
-    <p class="total {call.verdict().name}">
-      {call.verdict().label}<span>" {words.money(call.here.pence)}"</span>
+    <p class="total {call.fate().name}">
+      {call.fate().label}<span>" {words.money(call.here.pence)}"</span>
     </p>
   </div>
 }

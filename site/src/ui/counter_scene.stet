@@ -97,10 +97,10 @@ view Plumber(hour: Int) {
       }
     </g>
     if call is some(served) {
-      <g class="bubble {served.verdict().name}">
+      <g class="bubble {served.fate().name}">
         <path d="M-48-118h96a8 8 0 0 1 8 8v8a8 8 0 0 1-8 8H6l-6 7-6-7H-48a8 8 0 0 1-8-8v-8a8 8 0 0 1 8-8Z"/>
         <text y="-102">
-          match served.verdict() {
+          match served.fate() {
             :sold => "{words.money(served.here.pence)}, cheers"
             :saved => "Saved {words.money(served.here.pence)}"
             :lost | :knock_on => "I'll go elsewhere"

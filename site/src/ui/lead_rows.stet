@@ -21,6 +21,6 @@ fn row_for(lead: Lead) -> LeadRow {
     :cold => ("Cold", "No suspects")
   }
 
-  essentials = lead.essentials.map(it => "{it.quantity} × {it.fitting.label}").join(", ")
+  essentials = lead.essentials.map(it => words.units(it.quantity, it.fitting)).join(", ")
   LeadRow { hour: lead.hour, plumber: lead.plumber, essentials, state, detail }
 }

@@ -1,10 +1,10 @@
 // The whole season at a glance: a column for each day, and a block in it for each plumber.
 import ../calendar { days_a_week, hours_a_day, hours_a_week }
-import ../season/call { Call, Verdict }
+import ../season/call { Call, Fate }
 import ./session
 import ./words
 
-table meaning(verdict: Verdict) -> Str {
+table meaning(fate: Fate) -> Str {
   :sold     => "Sold either way"
   :saved    => "Saved by you"
   :knock_on => "Lost, though the twin sold it"
@@ -14,7 +14,7 @@ table meaning(verdict: Verdict) -> Str {
 fn tip(call: Call) -> Text {
   visit = session.season.visit(call.hour)
   price = if call.here.is_sold { " {words.money(call.here.pence)}" } else { "" }
-  "{calendar.date(call.hour)} · {visit.plumber} · {visit.job} · {call.verdict().label}{price}"
+  "{calendar.date(call.hour)} · {words.plumber_and_job(visit)} · {call.fate().label}{price}"
 }
 
 pub view SalesChart() {
@@ -29,14 +29,14 @@ pub view SalesChart() {
       for week in 0..calendar.weeks { <Week start={week * hours_a_week}/> }
     </div>
     <ul class="legend">
-      for verdict in Verdict.all { <li><i class={verdict.name}></i>{meaning(verdict)}</li> }
+      for fate in Fate.all { <li><i class={fate.name}></i>{meaning(fate)}</li> }
     </ul>
   </section>
 }
 
 view Week(start: Int) {
   live calls = session.season.calls.filter(call => start <= call.hour < start + hours_a_week)
-  live saved = @calls.count(call => call.verdict() == :saved)
+  live saved = @calls.count(call => call.fate() == :saved)
   live lost = @calls.count(call => not call.here.is_sold)
 
   <figure>
@@ -58,8 +58,8 @@ view Week(start: Int) {
 
 view Day(calls: [Call]) {
   <div class="day">
-    for call in calls.sorted_by(it => Int(it.verdict())) {
-      <i class={call.verdict().name} data-tip={tip(call)}></i>
+    for call in calls.sorted_by(it => Int(it.fate())) {
+      <i class={call.fate().name} data-tip={tip(call)}></i>
     }
     for _ in calls.size..hours_a_day { <i></i> }
   </div>

@@ -5,7 +5,7 @@ test "the chart has a block for each plumber, on the day that they came" with te
   tab = rescue_the_solder()
   expect tab.texts(css(".weeks figcaption"))[2..4] == ["Week 3 3 saved, 2 lost", "Week 4"]
   monday = ".weeks figure:nth-child(3) .day:first-child"
-  expect Verdict.all.map(verdict => tab.count(css("{monday} .{verdict.name}"))) == [7, 3, 0, 2]
+  expect Fate.all.map(fate => tab.count(css("{monday} .{fate.name}"))) == [7, 3, 0, 2]
   expect tab.count(css(".day [data-tip]")) == 132
   expect tab.attribute(css("{monday} i:nth-child(8)"), "data-tip")
     == "Mon wk 3 · Lorna · Burst pipe · Saved £49.20"

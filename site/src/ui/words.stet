@@ -1,5 +1,7 @@
 // How figures and findings are put to the manager.
 import ../calendar
+import ../catalogue { Fitting }
+import ../floor/visit { Visit }
 import ../office/card { Card, Count }
 import ../office/lead { Suspicion, whole_point }
 import ../office/watch { Reading }
@@ -16,6 +18,9 @@ pub fn fee(pence: Int) -> Text { money(pence).replace(".00", "") }
 pub fn signed(change: Int) -> Text {
   if change < 0 { "−{-change}" } else if change > 0 { "+{change}" } else { "0" }
 }
+
+pub fn plumber_and_job(visit: Visit) -> Text { "{visit.plumber} · {visit.job}" }
+pub fn units(quantity: Int, fitting: Fitting) -> Text { "{quantity} × {fitting.label}" }
 
 fn odds(one_in: F64) -> Text {
   if one_in > 1000.0 { "under 1 in 1,000" } else { "1 in {one_in.to_fixed(0)}" }
