@@ -9,7 +9,8 @@ import ../floor/peek
 import ./controls
 import ./errands { ErrandButton, Finding }
 import ./fitting_picture { FittingPicture }
-import ./log_table { LogTable, when_column }
+import ./log_row { Dated, Worded, signed, when, when_column, worded_column }
+import ./log_table { LogTable }
 import ./overlay
 import ./peek_switch { PeekSwitch }
 import ./session
@@ -17,13 +18,21 @@ import ./stock_chart { StockChart }
 import ./verdict { Verdict }
 import ./words
 
-data ChangeRow { hour: Int, what: Text, change: Int }
+data ChangeRow { when: Worded, what: Text, change: Worded }
 ChangeRow is fields.Fields
+
+ChangeRow is Dated {
+  fn hours(self) -> List<Int> { [@when.value] }
+}
+
+fn ChangeRow.new(hour: Int, what: Str, change: Int) -> ChangeRow {
+  ChangeRow { when: when(hour), what, change: signed(change) }
+}
 
 const change_columns = [
   when_column("When"),
   column("what", "What", cell_class: "wrap"),
-  column("change", "Units"),
+  worded_column("change", "Units"),
 ]
 
 pub view BinSheet(fitting: Fitting) {
@@ -79,9 +88,8 @@ view Figures(bin: Bin) {
 }
 
 view Slips(bin: Bin) {
-  live rows = peek.slips(bin)
-    .reversed()
-    .map(slip => ChangeRow { hour: slip.hour, what: slip.mistake.label, change: slip.change })
+  live rows =
+    peek.slips(bin).reversed().map(slip => ChangeRow(slip.hour, slip.mistake.label, slip.change))
 
   <section id="slips" class="stack">
     <h3 class="real">"What the office never saw"</h3>
@@ -97,7 +105,7 @@ view Slips(bin: Bin) {
 
 view Ledger(bin: Bin) {
   live rows = bin.card.ledger.reversed()
-    .map(entry => ChangeRow { hour: entry.hour, what: entry.movement.label, change: entry.change })
+    .map(entry => ChangeRow(entry.hour, entry.movement.label, entry.change))
 
   <section id="ledger" class="stack">
     <h3>"Ledger"</h3>

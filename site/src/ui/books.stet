@@ -3,7 +3,8 @@ import widgets/tabs
 import ./book_rows
 import ./controls
 import ./lead_rows
-import ./log_table { LogTable, when_column }
+import ./log_row { when_column, worded_column }
+import ./log_table { LogTable }
 import ./session
 
 table Book | label: Str      | empty: Str {
@@ -21,7 +22,7 @@ const saved_columns = [
   column("list", "The whole sale", sortable: false, cell_class: "wrap"),
   column("lacking", "The twin lacked", filter: true, cell_class: "wrap"),
   column("thanks", "Mostly thanks to", sortable: false),
-  column("pence", "Worth"),
+  worded_column("worth", "Worth"),
 ]
 
 const lost_columns = [
@@ -29,7 +30,7 @@ const lost_columns = [
   column("plumber", "Plumber"),
   column("essentials", "Essentials", sortable: false, cell_class: "wrap"),
   column("lacking", "What was missing"),
-  column("pence", "Whole list"),
+  worded_column("worth", "Whole list"),
 ]
 
 const lead_columns = [
@@ -56,14 +57,14 @@ const count_columns = [
   column("fitting", "Fitting"),
   column("recorded", "Record said"),
   column("found", "Found"),
-  column("change", "Correction"),
+  worded_column("change", "Correction"),
 ]
 
 const call_columns = [
   when_column("When"),
   column("plumber", "Plumber"),
   column("outcome", "Outcome", filter: true),
-  column("pence", "Paid"),
+  worded_column("paid", "Paid"),
 ]
 
 pub view Books() {

@@ -61,7 +61,9 @@ test "a count that led to her order still has the thanks" {
 test "a sale that no errand lies behind is still a knock-on effect" {
   rows = book_rows.saved(Routine.deputy.play(2))
   expect rows.size == 176
-  expect rows.filter(it => it.hour == 302 and it.plumber.starts_with("Imran")).map(it => it.thanks)
+  expect rows
+      .filter(it => it.when.value == 302 and it.plumber.starts_with("Imran"))
+      .map(it => it.thanks)
     == ["A knock-on effect"]
 }
 
@@ -301,12 +303,12 @@ test "in every book, a day or a week finds as many rows as show it" {
   tab.click(book.label)
   for date in ["wk 1", "Wed wk 4", "Mon wk 6", "wk 9"] {
     showing = match book {
-      :saved => rows_showing(book_rows.saved(season), it => it.hour, date)
-      :lost => rows_showing(book_rows.lost(season, false), it => it.hour, date)
-      :leads => rows_showing(lead_rows.all(season), it => it.hour, date)
-      :orders => rows_showing(book_rows.orders(season), it => it.hour, date)
-      :counts => rows_showing(book_rows.counts(season), it => it.hour, date)
-      :calls => rows_showing(book_rows.calls(season), it => it.hour, date)
+      :saved => rows_showing(book_rows.saved(season), it => it.when.value, date)
+      :lost => rows_showing(book_rows.lost(season, false), it => it.when.value, date)
+      :leads => rows_showing(lead_rows.all(season), it => it.when.value, date)
+      :orders => rows_showing(book_rows.orders(season), it => it.when.value, date)
+      :counts => rows_showing(book_rows.counts(season), it => it.when.value, date)
+      :calls => rows_showing(book_rows.calls(season), it => it.when.value, date)
     }
 
     search(tab, date.upper_ascii())

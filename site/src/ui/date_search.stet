@@ -8,9 +8,9 @@ const weekdays = List.filled_by(
   day => text_search.fold(calendar.short_weekday(day * calendar.hours_a_day)),
 )
 
-// The weeks and days that are written here as the books write them. A day also gives its week.
-pub fn dates_in(text: Str) -> List<Text> {
-  folded = text_search.fold(text)
+// The weeks and days that a search names as the books write them. A day also gives its week.
+pub fn dates_in(search: Str) -> List<Text> {
+  folded = text_search.fold(search)
   words = folded.words().list()
   var dates = List<Text>()
   for i in 1..words.size {
@@ -26,7 +26,14 @@ pub fn dates_in(text: Str) -> List<Text> {
   dates
 }
 
+// Whether an hour is in the week or on the day that `dates_in` found.
+pub fn falls_on(hour: Int, date: Str) -> Bool {
+  date == "wk {calendar.week_of(hour)}" or date.equals_no_case_ascii(calendar.date(hour))
+}
+
 expect dates_in("Due Thu wk 3, 06:00") == ["wk 3", "thu wk 3"]
 expect dates_in("  WK   12 walked MON wk 1") == ["wk 12", "wk 1", "mon wk 1"]
 expect dates_in("Simon wk 3") == ["wk 3"]
 expect dates_in(each("", "wk", "Mon wk", "Mon 3", "wk ,", "wk 06:00")).is_empty()
+expect falls_on(131, each("wk 3", "mon wk 3"))
+expect not falls_on(131, each("wk 2", "wk 03", "wk 30", "tue wk 3", "mon wk 4"))

@@ -4,10 +4,25 @@ import ../calendar
 import ../office/lead { Lead }
 import ../season/advice
 import ../season/season { Season }
+import ./log_row { Dated, Worded, when }
 import ./words
 
-pub data LeadRow { hour: Int, plumber: Text, essentials: Text, state: Text, detail: Text }
+pub data LeadRow {
+  when: Worded,
+  plumber: Text,
+  essentials: Text,
+  state: Text,
+  detail: Text,
+  solved_hour: Int?,
+}
+
 pub LeadRow is fields.Fields
+
+pub LeadRow is Dated {
+  fn hours(self) -> List<Int> {
+    if @solved_hour is some(solved) { [@when.value, solved] } else { [@when.value] }
+  }
+}
 
 pub fn all(season: Season) -> List<LeadRow> { advice.leads(season).map(row_for) }
 
@@ -22,5 +37,12 @@ fn row_for(lead: Lead) -> LeadRow {
   }
 
   essentials = lead.essentials.map(it => words.units(it.quantity, it.fitting)).join(", ")
-  LeadRow { hour: lead.hour, plumber: lead.plumber, essentials, state, detail }
+  LeadRow {
+    when: when(lead.hour),
+    plumber: lead.plumber,
+    essentials,
+    state,
+    detail,
+    solved_hour: lead.solved_by?.hour,
+  }
 }

@@ -1,51 +1,31 @@
-// A table of things that happened, newest first. Its rows have an `hour`, which is shown as a date.
-// A field named `pence` is shown as money, and one named `change` with its sign.
+// A table of things that happened, newest first.
 import fields
-import extra/data_table { Column, Query }
-import ../calendar
-import ./date_search { dates_in }
-import ./words
+import locale
+import extra/data_table { Column, FilterOption, Query }
+import ./date_search { dates_in, falls_on }
+import ./log_row { Dated, newest_first, worded_cell }
 
 const rows_a_page = 10
-
-pub fn when_column(label: Str) -> Column {
-  data_table.column("hour", label, width: 140, searchable: false)
-}
-
-// A row, with its dates, prices and changes as they're drawn, for the search to read.
-data Line<T> { row: T, worded: Text }
-Line<T: fields.Fields> is fields.Fields
-
-// Returns none for a field that's shown as it is.
-fn worded(field: fields.NamedValue) -> Text? {
-  :int(number) = field.value else return none
-  match field.name {
-    "hour" => calendar.date_and_time(number)
-    "pence" => words.money(number)
-    "change" => words.signed(number)
-    else => none
-  }
-}
-
-fn line_for<T: fields.Fields + Owned + Copy>(row: T) -> Line<T> {
-  Line { row, worded: fields.values(row).filter_map(worded).join(" ") }
-}
-
-fn shows_dates<T: fields.Fields>(row: T, dates: [Text]) -> Bool {
-  dates.all(
-    date => fields.values(row).any(field => dates_in(worded(field) else field.text).has(date))
-  )
-}
-
-fn line_column(column: Column) -> Column {
-  Column { ..column, field: "row.{column.field}", also_shows: ["worded"] }
-}
 
 // No two rows of a log say just the same.
 fn row_id<T: fields.Fields>(row: T) -> Text { fields.values(row).map(it => it.text).join("|") }
 
+fn has_dates<T: Dated>(row: T, dates: [Text]) -> Bool {
+  dates.all(date => row.hours().any(hour => falls_on(hour, date)))
+}
+
+// Each text that these rows have in a field, or in the list that it holds.
+fn choices<T: fields.Fields>(rows: [T], field: Str) -> List<FilterOption> {
+  texts = fields
+    .map_values(rows, [field], values => values.filter(it => it.value is :text(_)))
+    .flat_map(values => values.map(it => it.text))
+  var options = Set.of(texts).map(text => FilterOption { value: text, label: text })
+  locale.sort_by(edit options, it => it.label)
+  options
+}
+
 // A compact table has no toolbar, and keeps its columns on a phone.
-pub view LogTable<T: fields.Fields + Owned + Copy>(
+pub view LogTable<T: Dated + fields.Fields + Owned + Copy>(
   rows: List<T>,
   columns: [Column],
   label: Str,
@@ -54,31 +34,26 @@ pub view LogTable<T: fields.Fields + Owned + Copy>(
 ) {
   var query = Query { page_size: rows_a_page }
   live dates = dates_in(@query.search)
-  live lines = rows.map(row => line_for(row))
-  live line_columns = columns.map(line_column)
 
-  // A filter keeps the whole log's choices while a date narrows the rows, as in any other search.
-  live whole = data_table.table(@lines, line => row_id(line.row), @line_columns)
-  live dated_columns = @line_columns.map(column => {
+  // The table is only given the rows of those dates, but a filter keeps the whole log's choices.
+  live full_columns = columns.map(column => {
     if @dates.is_empty() or not column.filter { return column }
-    Column { ..column, options: @whole.filter_options(column) }
+    Column { ..column, options: choices(rows, column.field) }
   })
 
   live table = data_table.table(
-    @lines.filter(line => shows_dates(line.row, @dates)),
-    line => row_id(line.row),
-    @dated_columns,
+    rows.filter(row => has_dates(row, @dates)),
+    row => row_id(row),
+    @full_columns,
     @query,
-    default_sort: "-row.hour",
+    default_sort: newest_first,
     on.query: @query = value,
   )
 
   if not is_compact and not rows.is_empty() { <data_table.Toolbar table={@table}/> }
   <data_table.Table table={@table} label={label} empty={empty} cards={not is_compact}>
-    view cell(line, name) {
-      field = fields.values(line.row).first_where(it => "row.{it.name}" == name)
-        else panic("no such field")
-      "{worded(field) else @table.cell_text(line, name)}"
+    view cell(row, field) {
+      "{worded_cell(row, field) else @table.cell_text(row, field)}"
     }
   </data_table.Table>
   if rows.size > rows_a_page {
