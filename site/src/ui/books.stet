@@ -1,19 +1,20 @@
-import extra/data_table { column }
+import fields
+import extra/data_table { Column, column }
 import widgets/tabs
 import ./book_rows
 import ./controls
 import ./lead_rows
-import ./log_row { when_column, worded_column }
+import ./log_row { Dated, when_column, worded_column }
 import ./log_table { LogTable }
 import ./session
 
-table Book | label: Str      | empty: Str {
-  saved    | "Saved sales"   | "None yet. Find an empty bin and refill it, and they'll appear here."
-  lost     | "Lost sales"    | "Every plumber has been served."
-  leads    | "Leads"         | "No plumber has walked away while the records showed enough."
-  orders   | "Orders"        | "Nothing has been ordered."
-  counts   | "Count log"     | "No bin has been counted yet."
-  calls    | "Every plumber" | "Nobody has called yet."
+table Book | label: Str      | columns: [Column] | empty: Str {
+  saved    | "Saved sales"   | saved_columns     | "None yet. Find an empty bin and refill it, and they'll appear here."
+  lost     | "Lost sales"    | lost_columns      | "Every plumber has been served."
+  leads    | "Leads"         | lead_columns      | "No plumber has walked away while the records showed enough."
+  orders   | "Orders"        | order_columns     | "Nothing has been ordered."
+  counts   | "Count log"     | count_columns     | "No bin has been counted yet."
+  calls    | "Every plumber" | call_columns      | "Nobody has called yet."
 }
 
 const saved_columns = [
@@ -81,44 +82,22 @@ pub view Books() {
       view label(choice) { {choice.label} }
     </tabs.Tabs>
     <tabs.Panel id="book" class="stack">
+      // Each book's rows are of a type of their own, so each has its own arm.
       match @book {
-        :saved => <LogTable
-          rows={book_rows.saved(session.season)}
-          columns={saved_columns}
-          label={@book.label}
-          empty={@book.empty}
-        />
-        :lost => <LogTable
+        :saved => <BookTable book={:saved} rows={book_rows.saved(session.season)}/>
+        :lost => <BookTable
+          book={:lost}
           rows={book_rows.lost(session.season, controls.shows_shelves)}
-          columns={lost_columns}
-          label={@book.label}
-          empty={@book.empty}
         />
-        :leads => <LogTable
-          rows={lead_rows.all(session.season)}
-          columns={lead_columns}
-          label={@book.label}
-          empty={@book.empty}
-        />
-        :orders => <LogTable
-          rows={book_rows.orders(session.season)}
-          columns={order_columns}
-          label={@book.label}
-          empty={@book.empty}
-        />
-        :counts => <LogTable
-          rows={book_rows.counts(session.season)}
-          columns={count_columns}
-          label={@book.label}
-          empty={@book.empty}
-        />
-        :calls => <LogTable
-          rows={book_rows.calls(session.season)}
-          columns={call_columns}
-          label={@book.label}
-          empty={@book.empty}
-        />
+        :leads => <BookTable book={:leads} rows={lead_rows.all(session.season)}/>
+        :orders => <BookTable book={:orders} rows={book_rows.orders(session.season)}/>
+        :counts => <BookTable book={:counts} rows={book_rows.counts(session.season)}/>
+        :calls => <BookTable book={:calls} rows={book_rows.calls(session.season)}/>
       }
     </tabs.Panel>
   </section>
+}
+
+view BookTable<T: Dated + fields.Fields + Owned + Copy>(book: Book, rows: List<T>) {
+  <LogTable rows={rows} columns={book.columns} label={book.label} empty={book.empty}/>
 }

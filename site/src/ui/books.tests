@@ -1,4 +1,3 @@
-import fields
 import test_tabs { BrowserTab, css, open_tab }
 import ../calendar
 import ../catalogue { Fitting }
