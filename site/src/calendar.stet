@@ -15,6 +15,7 @@ const weekdays: List<Text> = ["Monday", "Tuesday", "Wednesday", "Thursday", "Fri
 pub fn day_of(hour: Int) -> Int { hour / hours_a_day }
 pub fn week_of(hour: Int) -> Int { hour / hours_a_week + 1 }
 pub fn is_morning(hour: Int) -> Bool { hour % hours_a_day == 0 }
+pub fn is_today(hour: Int, now: Int) -> Bool { day_of(hour) == day_of(now) }
 
 pub fn weekday(hour: Int) -> Text { weekdays[day_of(hour).floor_mod(days_a_week)] }
 pub fn short_weekday(hour: Int) -> Text { weekday(hour).first_bytes(3) }
@@ -27,3 +28,4 @@ expect date_and_time(59) == "Fri wk 1, 17:00"
 expect date_and_time(60) == "Mon wk 2, 06:00"
 expect date_and_time(handover + 15) == "Tue wk 3, 09:00"
 expect is_morning(24) and not is_morning(23) and not is_morning(25)
+expect is_today(12, 23) and not is_today(11, 12) and not is_today(24, 23)

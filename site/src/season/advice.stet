@@ -57,8 +57,9 @@ pub fn unlisted_suspects(season: Season) -> List<Reading> {
 
 // Whether a bin on the list was a suspect this morning or since, and isn't now.
 fn is_let_off(season: Season, listed: Reading) -> Bool {
+  now = season.now()
   was_suspected = listed.concern == :suspected
-    or season.leads.any(it => season.is_today(it.hour) and it.wanted(listed.fitting))
+    or season.leads.any(it => calendar.is_today(it.hour, now) and it.wanted(listed.fitting))
   was_suspected and reading(season, listed.fitting).concern != :suspected
 }
 
@@ -101,11 +102,11 @@ pub fn row(season: Season, listed: Reading) -> Row {
   }
 
   is_counted = season.done_today(:count).has(listed.fitting)
-  ledger = season.branch.bin(listed.fitting).card.ledger
+  (ledger, now) = (season.branch.bin(listed.fitting).card.ledger, season.now())
   Row {
     grounds: grounds(season, listed, is_counted),
     is_counted,
-    has_sold_today: ledger.any(it => it.movement == :sale and season.is_today(it.hour)),
+    has_sold_today: ledger.any(it => it.movement == :sale and calendar.is_today(it.hour, now)),
   }
 }
 

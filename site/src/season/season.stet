@@ -115,7 +115,6 @@ pub fn Season.visit(self, hour: Int) -> read Visit { @script.visits[hour] }
 // The hour that's about to begin.
 pub fn Season.now(self) -> Int { @calls.size }
 pub fn Season.is_over(self) -> Bool { not @lasts_until(@now()) }
-pub fn Season.is_today(self, hour: Int) -> Bool { calendar.day_of(hour) == calendar.day_of(@now()) }
 
 // Whether a plumber is still to come at this hour.
 fn Season.lasts_until(self, hour: Int) -> Bool { hour < @script.visits.size }
@@ -241,7 +240,10 @@ pub fn Season.run_until(edit self, hour: Int) {
 
 // The bins that this errand has been run for today.
 pub fn Season.done_today(self, errand: Errand) -> List<Fitting> {
-  @decisions.filter(it => it.errand == errand and @is_today(it.hour)).map(it => it.fitting)
+  now = @now()
+  @decisions
+    .filter(it => it.errand == errand and calendar.is_today(it.hour, now))
+    .map(it => it.fitting)
 }
 
 pub fn Season.left_today(self, errand: Errand) -> Int {

@@ -8,7 +8,7 @@ import ./session
 import ./words
 
 live goods_in = session.season.branch.bins.flat_map(bin => {
-  today = bin.card.received.filter(it => session.season.is_today(it.due))
+  today = bin.card.received.filter(it => calendar.is_today(it.due, session.now))
   today.map(it => words.units(it.cartons * bin.card.fitting.carton, bin.card.fitting))
 })
 

@@ -1,5 +1,6 @@
 // The controls for a count, a transfer or an order, wherever one is offered.
 import icons { Icon }
+import ../calendar
 import ../catalogue { Fitting }
 import ../season/season { Errand }
 import ./session
@@ -45,7 +46,7 @@ pub view ErrandButton(errand: Errand, fitting: Fitting, is_brief: Bool = false) 
 pub view Finding(fitting: Fitting, is_named: Bool = false) {
   count = session.season.branch.bin(fitting).card.counts().last() else return
 
-  if session.season.is_today(count.hour) {
+  if calendar.is_today(count.hour, session.now) {
     <p class="finding" class.bare={count.found() == 0} role="status">
       if is_named { "{fitting.label}: " }
       {words.finding(count)}
