@@ -72,10 +72,14 @@ pub spec fn Bin.is_counted(self, before: Bin, hour: Int) -> Bool {
 
 // Returns the correction that was logged.
 internal fn Bin.count(edit self, hour: Int) -> Int {
+  // This is the rule.
   claim @is_counted(old self, hour)
-  claim @shelf == old @shelf and @card.recorded == @shelf
+
+  // The rule doesn't say what's returned. It's the correction, and the very one in the ledger.
   claim result == @shelf - old @card.recorded
   claim @card.ledger == old @card.ledger + [Entry { hour, movement: :count, change: result }]
+
+  // This is a step in the proof that a stockroom's bins keep their places.
   claim @card.fitting == old @card.fitting
 
   @card.count(hour, @shelf)

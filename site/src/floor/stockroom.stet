@@ -175,10 +175,11 @@ pub spec fn Stockroom.differs_only_in(self, fitting: Fitting, before: Stockroom)
 }
 
 pub fn Stockroom.count(edit self, hour: Int, fitting: Fitting) -> Int {
+  // This is the rule.
   claim @bin(fitting).is_counted(old @bin(fitting), hour) and @differs_only_in(fitting, old self)
-  claim @bin(fitting).card.recorded == @bin(fitting).shelf
+
+  // The rule doesn't say what's returned, which is the correction.
   claim result == @bin(fitting).shelf - old @bin(fitting).card.recorded
-  claim every i in 0..@bins.size { @bins[i].shelf == (old @bins)[i].shelf }
 
   @bins[Int(fitting)].count(hour)
 }
@@ -201,18 +202,21 @@ pub fn Stockroom.place_own_order(edit self, hour: Int, fitting: Fitting) {
 }
 
 pub fn Stockroom.reorder(edit self, hour: Int) {
-  // No shortage is overlooked, and a bin whose shortage is already on order is left alone.
-  claim every bin in @bins { bin.card.shortage(bin.card.awaited) <= 0 }
-  claim every i, before in old @bins {
-    if before.card.shortage(before.card.awaited) <= 0 { identical(@bins[i], before) }
-  }
-
-  // A bin that's short gets one order, of the fewest cartons, and no van.
+  // This is the rule: each bin that's short gets one order, of the fewest cartons, and no van.
   claim every i, before in old @bins {
     @bins[i].card.is_reviewed(before.card.awaited, hour, is_errand: false)
   }
 
+  // The rule speaks only of what's awaited, and no stock moves either.
   claim every i, before in old @bins { @bins[i].has_same_stock(before) }
+
+  // This is a separate check on `is_reviewed` and `has_same_stock`, which it doesn't use: a bin
+  // whose shortage is already on order is left wholly alone.
+  claim every i, before in old @bins {
+    if before.card.shortage(before.card.awaited) <= 0 { identical(@bins[i], before) }
+  }
+
+  // This is a step in the proof that a sale never clears a bin that was short.
   claim @gains_only_by_delivery(old self)
 
   for edit bin in @bins { bin.reorder(hour) }

@@ -217,18 +217,20 @@ pub spec fn Card.is_reviewed(self, earlier: [Shipment], hour: Int, is_errand: Bo
 
 // A review leaves no shortage, and does nothing without one, so none can be ordered twice.
 pub fn Card.reorder(edit self, hour: Int, is_errand: Bool = false) {
+  // This is the rule.
   claim @is_reviewed(old @awaited, hour, is_errand: is_errand)
 
-  // Nothing is ordered if the record and what's already on order reach the reorder point.
-  claim if old @shortage(@awaited) <= 0 { identical(self, old self) }
+  // The rule speaks only of what's awaited, and nothing else changes.
+  claim @ledger == old @ledger and @fitting == old @fitting and @received == old @received
 
-  // Otherwise one order covers the shortage, and a carton fewer wouldn't have.
+  // These three are a separate check on `is_reviewed`, so that a slip in it can't go unnoticed by
+  // every caller that claims it. Without a shortage nothing is ordered. With one, a single order
+  // covers it, and a carton fewer wouldn't have.
+  claim if old @shortage(@awaited) <= 0 { identical(self, old self) }
   claim @shortage(@awaited) <= 0
   claim if old @shortage(@awaited) > 0 {
     @awaited.size == old @awaited.size + 1 and @shortage(@awaited) + @fitting.carton > 0
   }
-
-  claim @ledger == old @ledger and @fitting == old @fitting and @received == old @received
 
   if not @is_short() { return }
   @place(:supplier, @cartons_short(), hour, hour + supplier_hours(@fitting), is_errand)
