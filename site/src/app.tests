@@ -4,6 +4,25 @@ import ./ui/steps { open_season, rescue_the_solder }
 
 with test_tabs
 
+test "the first morning plays as README.md shows it" {
+  tab = open_tab("/")
+  expect tab.texts(css("#clock, #suggestions h3"))
+    == ["Monday 06:00 week 3 of 8", "Solder reel", "Isolating valve", "32 mm bend"]
+  expect tab.texts(css("#suggestions button")) == List.filled(3, "Count this bin · £4")
+  for label in ["Solder reel", "Isolating valve"] { tab.click("Count {label}") }
+  expect tab.texts(css(".finding"))
+    == ["Bin empty. Record corrected by −15.", "Bin empty. Record corrected by −61."]
+  expect tab.texts(css("[aria-label^=Transfer]"))
+    == ["Transfer 15 urgently · £15", "Transfer 60 urgently · £15"]
+  for label in ["Solder reel", "Isolating valve"] { tab.click("Transfer {label}") }
+  tab.click("Next morning")
+  expect tab.texts(css("#clock, .scoreboard dt + dd"))
+    == ["Tuesday 06:00 week 3 of 8", "5", "0", "£38.00", "£83.48"]
+  expect tab.texts(css(".scoreboard .note"))[..2] == ["worth £275.40", "against 5 without you"]
+  expect tab.texts(css("#books tbody tr:first-child td:is(:nth-child(2), :last-child)"))
+    == ["Marek · Burst pipe", "£78.60"]
+}
+
 test "the page fits a phone, a tablet and a laptop" {
   set_time_limit(120s)
   tab = rescue_the_solder()
